@@ -1,0 +1,1 @@
+// Merges components' notice fragments into one notice, combining each holder's copyright years.
