@@ -3,3 +3,4 @@
 must be proved
 
 import ./src/years
+import ./src/year_lists
