@@ -96,7 +96,7 @@ fn read_range(item: [u8]) -> YearRange? {
   if first <= last { YearRange { first, last } } else { none }
 }
 
-pub fn is_dash(text: [u8]) -> Bool { text == "-" or text == "--" or text == "–" or text == "—" }
+fn is_dash(text: [u8]) -> Bool { text == "-" or text == "--" or text == "–" or text == "—" }
 
 fn read_year(digits: [u8]) -> Year? {
   claim if result is some(year) { digits == decimal(year) }

@@ -1,0 +1,85 @@
+fn lists_in(text: Str) -> List<Text> {
+  find_year_lists(text).map(span => copy text[span.start..span.end])
+}
+
+test "a list follows a copyright mark" {
+  mark = each(
+    "Copyright ",
+    "COPYRIGHT: ",
+    "Copyright (c) ",
+    "(C)",
+    "(c), ",
+    "© ",
+    "Copr. ",
+    "Copyright <",
+    " * Portions copyright\n   ",
+    "SPDX-FileCopyrightText: ",
+  )
+  expect lists_in("{mark}2015-2017, 2020 Acme") == ["2015-2017, 2020"]
+}
+
+test "each mark has its own list" {
+  expect lists_in("(c) 2015 Ann, (c) 2016 Bob\nCopyright 1899 Cy") == ["2015", "2016", "1899"]
+}
+
+test "other numbers aren't copyright years" {
+  text = each(
+    "Apache License, Version 2.0, January 2004",
+    "the WIPO Copyright Treaty of 1996",
+    "(c) 1000 copies, or (c) 30 days",
+    "the above copyright\n2. Redistributions in binary form",
+    "Copyright [yyyy] [name of copyright owner]",
+  )
+  expect lists_in(text) == []
+}
+
+test "a list stops at its holder" {
+  holder = each(
+    "",
+    ".",
+    " Acme",
+    ", Acme",
+    " by Acme",
+    " - Acme",
+    " – Acme",
+    " 3Com",
+    ", 37signals",
+    " Åsa",
+    " and Acme",
+    " Studio 2000",
+    ". To the extent possible",
+    "\n1. Terms",
+    ",\nAcme",
+    ">",
+  )
+  expect lists_in("Copyright 2015, 2017{holder}") == ["2015, 2017"]
+}
+
+test "a list takes in everything that may belong to it" {
+  list = each(
+    "2015 - 2017",
+    "2015 – 2017",
+    "1994, 1995,\n    1996",
+    "1994,\n * 1996",
+    "2015-present",
+    "2015 - Present",
+    "2015 –\npresent",
+    "2015, present",
+    "2015 to date",
+    "2015 through 2017",
+    "2015 and later",
+    "2015, and 2017",
+    "2015 & 2017",
+    "2015; 2017",
+    "2015 2017",
+    "2015-",
+    "2015+",
+    "1997, 98",
+    "1997-8",
+    "2010-202x",
+    "2015 - $year",
+    "20015",
+    "2015-01-02",
+  )
+  expect lists_in("Copyright {list} Acme") == [list]
+}
