@@ -12,10 +12,11 @@ const digits = ascii_set("0123456789")
 
 // Returns where the year lists are, in order.
 pub fn find_year_lists(text: [u8]) -> List<Span> {
+  other_starts = starts_away_from_marks(text)
   var spans = List<Span>(), from = 0
   while text[from..].find_in(digits) is some(offset) {
     start = from + offset
-    if follows_mark(text[from..start], text[start..]) {
+    if follows_mark(text[from..start], text[start..]) or other_starts.has(start) {
       from = list_end(text, start)
       spans.push(Span { start, end: from })
     } else {
@@ -38,6 +39,61 @@ fn follows_mark(before: [u8], number: [u8]) -> Bool {
 
   // On its own, "(c)" may only be a clause's label, as in "(c) 1000 copies".
   has_recent_year(number) or (has_year(number) and ends_with_mark(lead[..lead.size - 3].trim_end()))
+}
+
+// A line's margin is its indentation, along with any comment characters.
+const margin_bytes = ascii_set(" \t*#/")
+const statement_openers: List<Text> = ["Copyright", "COPYRIGHT", "Portions Copyright", "©", "(C)"]
+
+// Returns the starts of the lists that follow their holder, or hang under a copyright line:
+//
+//     Copyright IBM Corp. 2015
+//               2016 Ann Lee
+fn starts_away_from_marks(text: [u8]) -> Set<Int> {
+  var starts = Set<Int>(), line_start = 0
+  var statement_margin: Int? = none
+  for line in text.split('\n') {
+    margin = line.skip(0, margin_bytes)
+    opens_statement = statement_openers.any(opener => line[margin..].starts_with(opener))
+    hangs = statement_margin is some(above) and margin > above
+    if not hangs {
+      statement_margin = if opens_statement { margin } else { none }
+    }
+
+    if line.find_in(digits) is some(column) and has_recent_year(line[column..]) {
+      start = line_start + column
+      if (hangs and column == margin)
+          or (opens_statement
+            and ends_with_holder(line[..column])
+            and ends_statement(text, start)) {
+        starts.add(start)
+      }
+    }
+
+    line_start += line.size + 1
+  }
+
+  starts
+}
+
+// A year after one of these belongs to a law, an address or a date.
+const not_holders = """
+  Act Treaty Convention Directive Regulations Law Box Suite Version
+  January February March April May June July August September October November December
+  """
+
+// A word in lower case is prose, as in "Copyright Treaty of 1996".
+fn ends_with_holder(lead: [u8]) -> Bool {
+  word = lead.trim_end_chars(after_mark).words().last() else return false
+  after_mark.has(lead[lead.size - 1])
+    and word[0] is not 'a'..='z'
+    and not not_holders.words().any(other => word.equals_no_case_ascii(other))
+}
+
+// A number with more after it is part of the holder's name, as in "Copyright Studio 2000 Ltd".
+fn ends_statement(text: [u8], start: Int) -> Bool {
+  rest = text[list_end(text, start)..].cut('\n').0.trim_start_chars(after_mark)
+  rest.is_empty() or rest[0] is '.' | ')' or rest.starts_with_no_case_ascii("all rights")
 }
 
 fn ends_with_mark(text: [u8]) -> Bool { marks.any(mark => text.ends_with_no_case_ascii(mark)) }

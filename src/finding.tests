@@ -83,3 +83,60 @@ test "a list takes in everything that may belong to it" {
   )
   expect lists_in("Copyright {list} Acme") == [list]
 }
+
+test "a list may follow its holder, at the end of the statement" {
+  holder = each("Copyright IBM Corp.", " * (C) Paul Evans,", "© Ann <ann@example.org>")
+  ending = each("", ".", ". Used with permission.", ", All Rights Reserved", "\nTerms follow.")
+  expect lists_in("{holder} 2010-2012, 2015{ending}") == ["2010-2012, 2015"]
+  expect lists_in("Copyright The Internet Society (2003).") == ["2003"]
+  expect lists_in("Copyright Acme 2015-present") == ["2015-present"]
+}
+
+test "a law, an address, a date or a name on a copyright line has no list" {
+  text = each(
+    "Copyright Act 1968.",
+    "Copyright Treaty of 1996.",
+    "Copyright in this work expires 2040.",
+    "Copyright Acme, PO Box 2001",
+    "Copyright Ann Lee, February 2001",
+    "Copyright Studio 2000 Ltd",
+    "Copyright Studio 2000, Inc.",
+    "Copyright Studio2000",
+  )
+  expect lists_in(text) == []
+}
+
+test "a list may hang under a copyright line" {
+  expect lists_in("Copyright: 2015 g10 Code\n   2016 Bob\n   2017 Cy") == ["2015", "2016", "2017"]
+  expect lists_in(" * Copyright 2015 Ann\n *           2016 Bob") == ["2015", "2016"]
+  expect lists_in("Copyright:\n 2015 Ann\n 2016 Bob\nComment:\n 2017 was busy") == ["2015", "2016"]
+  expect lists_in("Copyright 2015 Acme\n2000 Main Street") == ["2015"]
+  expect lists_in("Copyright 2015 Acme\n    1600 Amphitheatre Parkway") == ["2015"]
+}
+
+table Token | spelling: Str {
+  mark      | "Copyright"
+  symbol    | "©"
+  letter    | "(c)"
+  year      | "2015"
+  digit     | "7"
+  hyphen    | "-"
+  long_dash | "–"
+  comma     | ","
+  stop      | "."
+  space     | " "
+  newline   | "\n"
+  holder    | "Åsa"
+  joiner    | "and"
+  period    | "present"
+}
+
+test "lists are in order, and never overlap or cut a character" (tokens: List<Token>) {
+  text = "Copyright " + tokens.map(token => token.spelling).join("")
+  var from = 0
+  for span in find_year_lists(text) {
+    expect from < span.start < span.end
+    expect text.slice(span.start, span.end) is some(list) and has_year(list)
+    from = span.end
+  }
+}
