@@ -19,7 +19,7 @@ proof fn range_text_spells(range: YearRange) {
   year_is_four_digits(range.last)
 }
 
-proof fn list_text_spells(ranges: [YearRange]) {
+pub proof fn list_text_spells(ranges: [YearRange]) {
   claim spells_list(list_text(ranges), ranges)
 
   if ranges.last() is some(last) {

@@ -1,0 +1,28 @@
+test "blank lines separate paragraphs, and other spacing is kept" {
+  expect split_paragraphs("\n\n  one \n\ttwo\n \t\n\u{c}\nthree\n\n") == ["  one \n\ttwo", "three"]
+  expect split_paragraphs(each("", "\n", " \r\n ")) == []
+}
+
+test "line endings and a byte order mark aren't part of a paragraph" {
+  expect split_paragraphs("\u{feff}one\r\ntwo\r\n\r\nthree") == ["one\ntwo", "three"]
+}
+
+test "splitting keeps every line that isn't blank, in order" (lines: List<Text>) {
+  fragment = lines.join("\n")
+  kept = split_paragraphs(fragment).flat_map(text => text.split('\n').map(line => copy line))
+  expect kept == fragment.lines().filter(line => not line.is_blank()).map(line => copy line)
+}
+
+test "a paragraph's lists are set apart from its wording" {
+  text = "© 2015,2017 Åsa\nCopyright 2015-present"
+  paragraph = Paragraph.parse(text)
+  expect paragraph.wording == ["© ", " Åsa\nCopyright ", ""]
+  expect paragraph.lists.map(list => list.written) == ["2015,2017", "2015-present"]
+  expect paragraph.lists.map(list => list.ranges?.size) == [2, none]
+  expect paragraph.text() == text
+}
+
+test "any text around a list is put back as it was" (before: Text, after: Text) {
+  text = "{before} Copyright 2015{after}"
+  expect Paragraph.parse(text).text() == text
+}
