@@ -1,0 +1,191 @@
+// Decides which paragraphs become one, and combines their years.
+
+import ./paragraphs { Paragraph, YearList, text_of, woven }
+import ./year_lists { list_text }
+import ./years { Year, YearRange, covers, is_minimal, merge_years }
+
+pub data Source { component: Text, paragraph: Paragraph }
+
+// `original` is the first of the paragraphs that became `paragraph`.
+pub data Merged { original: Paragraph, paragraph: Paragraph, components: List<Text> }
+
+// Paragraphs merge if they match outside their year lists. If a list can't be read, all their
+// lists have to match too.
+pub spec fn can_merge(a: Paragraph, b: Paragraph) -> Bool {
+  a.wording == b.wording
+    and ((is_readable(a) and is_readable(b))
+      or every at in 0..a.lists.size { a.lists[at].written == b.lists[at].written })
+}
+
+spec fn is_readable(paragraph: Paragraph) -> Bool {
+  every list in paragraph.lists { list.ranges is not none }
+}
+
+// The paragraph's list at this position has the year.
+spec fn credits(paragraph: Paragraph, at: Int, year: Int) -> Bool {
+  0 <= at < paragraph.lists.size
+    and paragraph.lists[at].ranges is some(ranges)
+    and covers(ranges, year)
+}
+
+spec fn is_tidy(list: YearList) -> Bool {
+  list.ranges is some(ranges) and is_minimal(ranges) and list.written == list_text(ranges)
+}
+
+// Returns the merged paragraphs in the order that they first appear.
+pub fn merge_paragraphs(sources: [Source]) -> List<Merged> {
+  // Each paragraph is in the result once, and nothing else is.
+  claim every source in sources {
+    any merged in result { can_merge(source.paragraph, merged.original) }
+  }
+
+  claim every j in 0..result.size {
+    every i in 0..j { not can_merge(result[i].original, result[j].original) }
+  }
+
+  claim every merged in result {
+    any source in sources { source.paragraph == merged.original }
+  }
+
+  // The wording is kept, and so is a list that can't be read. Any other is made minimal.
+  claim every merged in result { keeps_text(merged) }
+
+  // No year or component is added or lost.
+  claim every merged in result {
+    every at in 0..merged.paragraph.lists.size {
+      every year: Year {
+        credits(merged.paragraph, at, year) == any source in sources {
+          can_merge(source.paragraph, merged.original) and credits(source.paragraph, at, year)
+        }
+      }
+    }
+  }
+
+  claim every merged in result {
+    every component: Text {
+      merged.components.has(component) == any source in sources {
+        can_merge(source.paragraph, merged.original) and source.component == component
+      }
+    }
+  }
+
+  group_sources(sources).map(group => combine(group))
+}
+
+spec fn keeps_text(merged: Merged) -> Bool {
+  merged.paragraph.wording == merged.original.wording and every at, list in merged.original.lists {
+    if list.ranges is none {
+      merged.paragraph.lists[at] == list
+    } else {
+      is_tidy(merged.paragraph.lists[at])
+    }
+  }
+}
+
+// Merging never hides or changes what a paragraph with an unreadable list said.
+pub proof fn unreadable_merges_only_with_copies(a: Paragraph, b: Paragraph) {
+  require can_merge(a, b), any list in a.lists { list.ranges is none }
+  claim text_of(a) == text_of(b)
+
+  prove every count in 0..=a.lists.size {
+    woven(a.wording[..count], a.lists[..count]) == woven(b.wording[..count], b.lists[..count])
+  }
+}
+
+// `fixed_lists` is none if every list can be read.
+data MergeKey { wording: List<Text>, fixed_lists: List<Text>? }
+
+fn merge_key(paragraph: Paragraph) -> MergeKey {
+  if paragraph.lists.all(list => list.ranges is not none) {
+    MergeKey { wording: paragraph.wording, fixed_lists: none }
+  } else {
+    MergeKey { wording: paragraph.wording, fixed_lists: paragraph.lists.map(list => list.written) }
+  }
+}
+
+proof fn keys_decide_merging(a: Paragraph, b: Paragraph) {
+  claim (merge_key(a) == merge_key(b)) == can_merge(a, b)
+}
+
+fn group_sources(sources: [Source]) -> List<List<Source>> {
+  claim every group in result { group.size > 0 }
+  claim every source in sources {
+    any group in result { can_merge(source.paragraph, group[0].paragraph) }
+  }
+
+  claim every j in 0..result.size {
+    every i in 0..j {
+      not can_merge(result[i][0].paragraph, result[j][0].paragraph)
+    }
+  }
+
+  claim every group in result {
+    every source in group {
+      sources.has(source) and can_merge(source.paragraph, group[0].paragraph)
+    }
+  }
+
+  claim every group in result {
+    every source in sources {
+      if can_merge(source.paragraph, group[0].paragraph) { group.has(source) }
+    }
+  }
+
+  prove every a in sources {
+    every b in sources {
+      (merge_key(a.paragraph) == merge_key(b.paragraph)) == can_merge(a.paragraph, b.paragraph)
+    }
+  } by {
+    keys_decide_merging(a.paragraph, b.paragraph)
+  }
+
+  sources.group_by(source => merge_key(source.paragraph)).values()
+}
+
+fn combine(group: [Source]) -> Merged {
+  proved require group.size > 0
+  proved require every source in group { can_merge(source.paragraph, group[0].paragraph) }
+  claim result.original == group[0].paragraph and keeps_text(result)
+  claim every at in 0..result.paragraph.lists.size {
+    every year: Year {
+      credits(result.paragraph, at, year)
+        == any source in group { credits(source.paragraph, at, year) }
+    }
+  }
+
+  claim every component: Text {
+    result.components.has(component) == any source in group { source.component == component }
+  }
+
+  original = group[0].paragraph
+  lists = List.filled_by(original.lists.size, at => combine_list(group, at))
+  Merged {
+    original,
+    paragraph: Paragraph { wording: original.wording, lists },
+    components: Set.of(group.map(source => source.component)).keys(),
+  }
+}
+
+fn combine_list(group: [Source], at: Int) -> YearList {
+  proved require group.size > 0 and 0 <= at < group[0].paragraph.lists.size
+  proved require every source in group { can_merge(source.paragraph, group[0].paragraph) }
+  spec first = group[0].paragraph.lists[at]
+  claim if first.ranges is none { result == first } else { is_tidy(result) }
+  claim every year: Year {
+    (result.ranges is some(ranges) and covers(ranges, year))
+      == any source in group { credits(source.paragraph, at, year) }
+  }
+
+  if group[0].paragraph.lists[at].ranges is none { return group[0].paragraph.lists[at] }
+
+  var all = List<YearRange>()
+  for done, source in group {
+    invariant every year: Year {
+      covers(all, year) == any earlier in group[..done] { credits(earlier.paragraph, at, year) }
+    }
+
+    all.extend(source.paragraph.lists[at].ranges else panic("only readable lists merge with one"))
+  }
+
+  YearList.of(merge_years(all))
+}
