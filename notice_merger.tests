@@ -1,0 +1,105 @@
+fn fragment(component: Str, text: Str) -> Fragment { Fragment { component, text } }
+
+test "the notice lists each paragraph's components" {
+  notice = merge([
+    fragment("alpha", "Copyright (c) 2015-2017 Acme\n\nUse freely,\nwith no warranty.\n"),
+    fragment("beta", "Copyright (c) 2016, 2018 Acme\r\n\r\nUse freely,\r\nwith no warranty."),
+    fragment("gamma", "Copyright (c) 2020 Acme\n\n\nCopyright (c) 2015-present Acme\n"),
+  ])
+
+  expect notice.text == """
+    Components: alpha, beta, gamma
+    Copyright (c) 2015-2018, 2020 Acme
+
+    Components: alpha, beta
+    Use freely,
+    with no warranty.
+
+    Components: gamma
+    Copyright (c) 2015-present Acme
+
+    """
+  expect notice.paragraphs.map(paragraph => paragraph.unreadable_years)
+    == [[], [], ["2015-present"]]
+}
+
+test "a component is listed once, however often it has a paragraph" {
+  notice = merge([fragment("b", "MIT\n\nMIT"), fragment("a", "MIT"), fragment("b", "MIT")])
+  expect notice.text == "Components: b, a\nMIT\n"
+}
+
+test "no text makes an empty notice" {
+  expect merge([]) == Notice { text: "", paragraphs: [] }
+  expect merge([fragment("a", " \n")]) == Notice { text: "", paragraphs: [] }
+}
+
+test "a component's name can't pass for other names or add a line" {
+  notice = merge([fragment("a, b", "MIT"), fragment("c\n\nGPL", "MIT"), fragment("", "MIT")])
+  expect notice.text == `Components: "a, b", "c\n\nGPL", ""` + "\nMIT\n"
+}
+
+// ## A plain model, which knows the years because it wrote them
+
+table Layout   | before: Str          | after: Str {
+  mark_first   | "Copyright (c) "     | " Acme"
+  other_holder | "Copyright (c) "     | " Acme Ltd"
+  holder_first | "Copyright Acme, "   | "."
+  hanging      | "Copyright:\n    "   | " Åsa"
+  in_prose     | "Version 2004 is © " | ", by 3Com.\nSee 2015."
+}
+
+table Component | label: Str {
+  a             | "a"
+  b             | "b"
+  c             | "c"
+}
+
+type NearbyYear = Int where 2010 <= it <= 2022
+
+data Credit {
+  component: Component,
+  layout: Layout,
+  span: (NearbyYear, NearbyYear),
+  singles: List<NearbyYear>,
+}
+
+fn Credit.has(self, year: Int) -> Bool {
+  @singles.any(single => single == year) or min(@span.0, @span.1) <= year <= max(@span.0, @span.1)
+}
+
+fn Credit.fragment(self) -> Fragment {
+  years =
+    @singles.map(year => "{year}, ").join("") + "{min(@span.0, @span.1)}-{max(@span.0, @span.1)}"
+  Fragment { component: @component.label, text: "{@layout.before}{years}{@layout.after}" }
+}
+
+fn model_years(credits: [Credit]) -> Text {
+  var runs = List<Text>(), first = 0
+  for year in 2010..=2022 {
+    if not credits.any(credit => credit.has(year)) { continue }
+    if not credits.any(credit => credit.has(year - 1)) { first = year }
+    if not credits.any(credit => credit.has(year + 1)) {
+      runs.push(if first == year { "{year}" } else { "{first}-{year}" })
+    }
+  }
+
+  runs.join(", ")
+}
+
+test "merging agrees with the model" (credits: List<Credit>) {
+  var layouts = List<Layout>()
+  for credit in credits { layouts.push_unique(credit.layout) }
+
+  expected = layouts.map(layout => {
+    alike = credits.filter(credit => credit.layout == layout)
+    var components = List<Text>()
+    for credit in alike { components.push_unique(credit.component.label) }
+    NoticeParagraph {
+      text: "{layout.before}{model_years(alike)}{layout.after}",
+      components,
+      unreadable_years: [],
+    }
+  })
+
+  expect merge(credits.map(credit => credit.fragment())).paragraphs == expected
+}
