@@ -2,12 +2,12 @@
 
 must be proved
 
+import io
 import json
+import system
+import ./src/bundle { Fragment, read_fragments }
 import ./src/merging { Source, merge_paragraphs }
 import ./src/paragraphs { Paragraph, split_paragraphs }
-
-// Some notice text, and the component that it came from. A component may have several fragments.
-pub data Fragment { component: Text, text: Text }
 
 pub data NoticeParagraph {
   // The paragraph with its merged years. Its lines are joined by LF, and none follows the last.
@@ -23,6 +23,14 @@ pub data Notice {
   text: Text,
   // The same paragraphs, for a layout of your own. They're in the order that they first appear.
   paragraphs: List<NoticeParagraph>,
+}
+
+// Reads the fragments in an unpacked bundle, and merges them. Each file that isn't hidden is a
+// fragment of the component that its folder names. The call fails if any of them can't be read.
+export fn merge_bundle(folder: Str) waits -> Notice fails io.Error {
+  claim never uses files except [files.read]
+
+  merge(read_fragments(system.any_path(folder)))
 }
 
 // Merges the paragraphs that differ only in their copyright years.

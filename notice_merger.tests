@@ -1,3 +1,6 @@
+import sim
+import system { FakeDisk }
+
 fn fragment(component: Str, text: Str) -> Fragment { Fragment { component, text } }
 
 test "the notice lists each paragraph's components" {
@@ -36,6 +39,51 @@ test "no text makes an empty notice" {
 test "a component's name can't pass for other names or add a line" {
   notice = merge([fragment("a, b", "MIT"), fragment("c\n\nGPL", "MIT"), fragment("", "MIT")])
   expect notice.text == `Components: "a, b", "c\n\nGPL", ""` + "\nMIT\n"
+}
+
+// ## Bundles
+
+fn disk_with_bundle() -> FakeDisk {
+  var disk = FakeDisk.new()
+  disk.write_file("bundle/zlib/NOTICE", "© 2016 Acme\n\nMIT\n")
+  disk.write_file("bundle/zlib/LICENSE", "MIT\n")
+  disk.write_file("bundle/@scope/left/COPYING", "© 2015 Acme\n")
+  disk.write_file("bundle/loose.txt", "© 2018 Acme\n")
+  disk.write_file("bundle/.git/config", "[core]\n")
+  disk.write_file("bundle/zlib/.DS_Store", [0xff, 0])
+  disk
+}
+
+with Fs, Disk, FileInfo, FileControl = disk_with_bundle()
+
+const bundle_notice = """
+  Components: @scope/left, loose.txt, zlib
+  © 2015-2016, 2018 Acme
+
+  Components: zlib
+  MIT
+
+  """
+
+test "every file that isn't hidden is a fragment of its folder's component" {
+  expect merge_bundle(each("bundle", "bundle/", "./bundle")).text == bundle_notice
+}
+
+test "a folder that isn't there is a failure, and not an empty notice" {
+  expect merge_bundle("elsewhere") fails io.Error { reason: :missing, .. }
+  expect merge_bundle("bundle/loose.txt") fails io.Error { reason: :not_folder, .. }
+}
+
+test "a fragment that isn't UTF-8 fails the call, which names it" {
+  Fs.write_file("bundle/old/NOTICE", [0xa9, ' ', '1', '9', '9', '9'])
+  expect merge_bundle("bundle") fails io.Error { reason: :not_utf8, path: "bundle/old/NOTICE", .. }
+}
+
+test "whatever the disk does, the notice is whole or the call fails" {
+  simulate(() => {
+    notice = merge_bundle("bundle") catch _ { return }
+    expect notice.text == bundle_notice
+  })
 }
 
 // ## A plain model, which knows the years because it wrote them
