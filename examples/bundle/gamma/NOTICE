@@ -1,0 +1,1 @@
+Copyright (c) 2015-present Acme Ltd

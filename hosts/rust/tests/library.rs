@@ -1,0 +1,109 @@
+//! Calls the built library, on real folders.
+use std::{fs, os::unix::fs::symlink, path::PathBuf, process::Command, thread};
+use stet_notice_merger::*;
+
+struct Bundle(PathBuf);
+
+impl Bundle {
+    fn new(name: &str) -> Bundle {
+        let folder = PathBuf::from(env!("CARGO_TARGET_TMPDIR")).join(name);
+        if folder.exists() {
+            fs::remove_dir_all(&folder).unwrap();
+        }
+        fs::create_dir_all(&folder).unwrap();
+        Bundle(folder)
+    }
+
+    fn add(&self, name: &str, contents: impl AsRef<[u8]>) {
+        let path = self.0.join(name);
+        fs::create_dir_all(path.parent().unwrap()).unwrap();
+        fs::write(path, contents).unwrap();
+    }
+
+    fn merge(&self) -> Result<Notice, stet::Error<IoError>> {
+        stet::block_on(merge_bundle(self.0.to_str().unwrap()))
+    }
+
+    fn assert_fails_at(&self, name: &str, reason: SystemFsError) {
+        let Err(stet::Error::Failed(error)) = self.merge() else { panic!("it didn't fail") };
+        assert!(error.path.ends_with(name), "{error:?}");
+        assert_eq!(error.reason, reason);
+    }
+}
+
+#[test]
+fn years_are_read_merged_and_formatted() {
+    let ranges = read_years("2020, 2015-2017, 2016, 2018").unwrap().unwrap();
+    assert_eq!(format_years(&merge_years(&ranges).unwrap()).unwrap(), "2015-2018, 2020");
+    assert_eq!(read_years("2015-present").unwrap(), None);
+}
+
+#[test]
+fn a_range_that_is_backward_or_not_of_years_is_rejected() {
+    assert!(merge_years(&[YearRange { first: 2018, last: 2015 }]).is_err());
+    assert!(format_years(&[YearRange { first: 97, last: 98 }]).is_err());
+}
+
+#[test]
+fn fragments_can_come_from_memory() {
+    let fragment = |name: &str, text: &str| Fragment { component: name.into(), text: text.into() };
+    let notice = merge(&[fragment("a", "© 2015 Åsa"), fragment("b", "© 2016 Åsa")]).unwrap();
+    assert_eq!(notice.text, "Components: a, b\n© 2015-2016 Åsa\n");
+}
+
+#[test]
+fn a_link_to_a_fragment_in_the_bundle_is_followed() {
+    let bundle = Bundle::new("inner_link");
+    bundle.add("a/LICENSE", "MIT");
+    bundle.add("b/NOTICE", "");
+    symlink("../a/LICENSE", bundle.0.join("b/LICENSE")).unwrap();
+    assert_eq!(bundle.merge().unwrap().text, "Components: a, b\nMIT\n");
+}
+
+#[test]
+fn a_link_that_leaves_the_bundle_fails_the_call() {
+    let outside = Bundle::new("outside");
+    outside.add("secret", "not for the notice");
+    for target in [outside.0.join("secret"), "../outside/secret".into()] {
+        let bundle = Bundle::new("outer_link");
+        symlink(target, bundle.0.join("NOTICE")).unwrap();
+        bundle.assert_fails_at("NOTICE", SystemFsError::Denied);
+    }
+}
+
+#[test]
+fn what_is_not_a_text_file_fails_the_call() {
+    let bundle = Bundle::new("latin_1");
+    bundle.add("a/NOTICE", b"\xa9 2015 Acme");
+    bundle.assert_fails_at("a/NOTICE", SystemFsError::NotUtf8);
+
+    let bundle = Bundle::new("pipe");
+    assert!(Command::new("mkfifo").arg(bundle.0.join("NOTICE")).status().unwrap().success());
+    bundle.assert_fails_at("NOTICE", SystemFsError::NotFile);
+
+    let bundle = Bundle::new("broken_link");
+    symlink("nowhere", bundle.0.join("NOTICE")).unwrap();
+    bundle.assert_fails_at("NOTICE", SystemFsError::Missing);
+
+    let bundle = Bundle::new("folder_link");
+    bundle.add("a/NOTICE", "MIT");
+    symlink("a", bundle.0.join("b")).unwrap();
+    bundle.assert_fails_at("b", SystemFsError::NotFile);
+}
+
+#[test]
+fn calls_at_the_same_time_keep_their_own_years() {
+    thread::scope(|scope| {
+        for year in 2000..2008 {
+            scope.spawn(move || {
+                let bundle = Bundle::new(&format!("thread_{year}"));
+                bundle.add("a/NOTICE", format!("© {year} Acme"));
+                bundle.add("b/NOTICE", "© 2020 Acme");
+                for _ in 0..50 {
+                    let expected = format!("Components: a, b\n© {year}, 2020 Acme\n");
+                    assert_eq!(bundle.merge().unwrap().text, expected);
+                }
+            });
+        }
+    });
+}
