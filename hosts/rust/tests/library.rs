@@ -107,3 +107,35 @@ fn calls_at_the_same_time_keep_their_own_years() {
         }
     });
 }
+
+#[test]
+fn thousands_of_fragments_merge() {
+    let bundle = Bundle::new("large");
+    let terms = "Permission is hereby granted, free of charge.\n".repeat(200);
+    for number in 0..3000 {
+        let year = 1990 + number % 31;
+        let text = format!("Copyright (c) {year} Holder {}\n\n{terms}", number % 10);
+        bundle.add(&format!("component-{number:04}/LICENSE"), text);
+    }
+
+    let (credits, others): (Vec<_>, Vec<_>) = bundle
+        .merge()
+        .unwrap()
+        .paragraphs
+        .into_iter()
+        .partition(|each| each.text.starts_with("Copyright"));
+    assert_eq!((credits.len(), others.len(), others[0].components.len()), (10, 1, 3000));
+    for (holder, credit) in credits.iter().enumerate() {
+        assert_eq!(credit.text, format!("Copyright (c) 1990-2020 Holder {holder}"));
+        assert_eq!(credit.components.len(), 300);
+    }
+}
+
+#[test]
+fn a_huge_paragraph_merges() {
+    let text = "Copyright Acme 2016, 2015\n".repeat(100_000);
+    let notice = merge(&[Fragment { component: "a".into(), text }]).unwrap();
+    assert!(
+        notice.text == format!("Components: a\n{}", "Copyright Acme 2015-2016\n".repeat(100_000))
+    );
+}
