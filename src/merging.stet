@@ -86,10 +86,6 @@ spec fn keeps_text(merged: Merged) -> Bool {
 pub proof fn unreadable_merges_only_with_copies(a: Paragraph, b: Paragraph) {
   require can_merge(a, b), any list in a.lists { list.ranges is none }
   claim text_of(a) == text_of(b)
-
-  prove every count in 0..=a.lists.size {
-    woven(a.wording[..count], a.lists[..count]) == woven(b.wording[..count], b.lists[..count])
-  }
 }
 
 // `fixed_lists` is none if every list can be read.

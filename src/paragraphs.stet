@@ -48,7 +48,6 @@ pub fn Paragraph.parse(text: Str) -> Paragraph {
 
   var wording = List<Text>(), lists = List<YearList>(), from = 0
   for span in find_year_lists(text) {
-    invariant wording.size == lists.size and 0 <= from <= text.size
     invariant woven(wording, lists) == text.bytes[..from]
 
     wording.push(text[from..span.start])
@@ -65,8 +64,6 @@ pub fn Paragraph.text(self) -> Text {
 
   var text = ""
   for at, list in @lists {
-    invariant text == woven(@wording[..at], @lists[..at])
-
     text.add(@wording[at])
     text.add(list.written)
   }

@@ -24,8 +24,6 @@ export fn format_years(ranges: [YearRange]) -> Text {
 
   var text = ""
   for at, range in ranges {
-    invariant text == list_text(ranges[..at])
-
     if at > 0 { text.add(", ") }
     text.add_int(range.first)
     if range.last != range.first { text.add("-{range.last}") }
@@ -102,13 +100,6 @@ fn read_year(digits: [u8]) -> Year? {
   claim if result is some(year) { digits == decimal(year) }
   claim every year: Year {
     if digits == decimal(year) { result == year }
-  }
-
-  proof one_decimal(digits)
-  prove every year: Year {
-    decimal(year).size == 4 and decimal(year).parse_digits(10) == year
-  } by {
-    year_is_four_digits(year)
   }
 
   if digits.size != 4 or digits[0] == '0' { return none }

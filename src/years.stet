@@ -25,11 +25,7 @@ export fn merge_years(ranges: [YearRange]) -> List<YearRange> {
   sorted = ranges.sorted_by(range => range.first)
   var merged = List<YearRange>()
   for at, range in sorted {
-    invariant is_minimal(merged)
     invariant every year: Year { covers(merged, year) == covers(sorted[..at], year) }
-    invariant if merged.size > 0 {
-      at > 0 and merged[merged.size - 1].first <= sorted[at - 1].first
-    }
 
     add_range(edit merged, range)
   }
@@ -83,7 +79,6 @@ pub proof fn minimal_is_shortest(minimal: [YearRange], other: [YearRange]) {
     }
   } by {
     prove not covers(minimal, minimal[i].last + 1)
-    prove not covers(other, minimal[i].last + 1)
   }
 
   pigeonhole_in_range(minimal, range => position_of(other, range.first), 0, other.size)

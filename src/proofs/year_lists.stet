@@ -4,9 +4,6 @@ proof fn year_is_four_digits(year: Year) {
   claim decimal(year).size == 4 and decimal(year)[0] != '0'
   claim every digit in decimal(year) { '0' <= digit <= '9' }
   claim decimal(year).parse_digits(10) == year
-
-  number_reads_back(year, 0)
-  prove decimal(year).size == 4 by { unfold decimal(year) 4 }
 }
 
 proof fn range_text_spells(range: YearRange) {
@@ -26,7 +23,6 @@ pub proof fn list_text_spells(ranges: [YearRange]) {
     earlier = ranges[..ranges.size - 1]
     range_text_spells(last)
     list_text_spells(earlier)
-    parts_one(range_text(last), ',')
     parts_join(list_text(earlier), ',', " " + range_text(last))
   }
 }
