@@ -13,3 +13,18 @@
 5. A year list that can't be read is kept verbatim, and keeps its paragraph separate.
 6. Every paragraph of every fragment is in the notice once, and lists exactly the components that it came from.
 7. If part of the bundle can't be read, the call fails. It never returns a partial notice, or a file from outside the bundle.
+
+## Other rules
+- Blank lines separate paragraphs. LF and CR LF are the same, a byte order mark is dropped, and all other spacing has to match. The notice uses LF.
+- Paragraphs come in the order that they first appear, and a bundle's files are read in order of their paths.
+- A year list begins with four digits, in one of three places. A number anywhere else is ordinary text.
+  - After a mark: "Copyright" in any case, "Copr.", ©, "(c)" or "SPDX-FileCopyrightText:".
+  - After its holder, on a line that begins with "Copyright", © or "(C)", if it's the line's first number and ends the statement. It doesn't count after a word in lower case, a month, or a word such as "Act".
+  - At the start of a line that's indented under such a line.
+- In the last two places, and after a bare "(c)", a list has to begin with 19 or 20.
+- A readable list has years from 1000 to 9999 and forward ranges, with commas between them. A range may use -, --, – or —, and spaces may surround a dash or a comma. A list that wraps over lines is written on one.
+- Any other list is unreadable, such as `2015-present`, `2015-`, `1997-98`, `2018-2015`, `2015 to 2018` or `2015 2016`. The readable lists in its paragraph are still made minimal.
+- Two consecutive years are a range, as in `2015-2016`.
+- A link to a file in the bundle is followed. Any other link, a pipe or a device fails the call.
+- A blank fragment adds nothing, and a bundle with no text gives an empty notice.
+- In the notice's text, a component's name is quoted as in JSON if it's blank, or has a comma, a quote or a control character.
