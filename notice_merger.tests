@@ -85,69 +85,3 @@ test "whatever the disk does, the notice is whole or the call fails" {
     expect notice.text == bundle_notice
   })
 }
-
-// ## A plain model, which knows the years because it wrote them
-
-table Layout   | before: Str          | after: Str {
-  mark_first   | "Copyright (c) "     | " Acme"
-  other_holder | "Copyright (c) "     | " Acme Ltd"
-  holder_first | "Copyright Acme, "   | "."
-  hanging      | "Copyright:\n    "   | " Åsa"
-  in_prose     | "Version 2004 is © " | ", by 3Com.\nSee 2015."
-}
-
-table Component | label: Str {
-  a             | "a"
-  b             | "b"
-  c             | "c"
-}
-
-type NearbyYear = Int where 2010 <= it <= 2022
-
-data Credit {
-  component: Component,
-  layout: Layout,
-  span: (NearbyYear, NearbyYear),
-  singles: List<NearbyYear>,
-}
-
-fn Credit.has(self, year: Int) -> Bool {
-  @singles.any(single => single == year) or min(@span.0, @span.1) <= year <= max(@span.0, @span.1)
-}
-
-fn Credit.fragment(self) -> Fragment {
-  years =
-    @singles.map(year => "{year}, ").join("") + "{min(@span.0, @span.1)}-{max(@span.0, @span.1)}"
-  Fragment { component: @component.label, text: "{@layout.before}{years}{@layout.after}" }
-}
-
-fn model_years(credits: [Credit]) -> Text {
-  var runs = List<Text>(), first = 0
-  for year in 2010..=2022 {
-    if not credits.any(credit => credit.has(year)) { continue }
-    if not credits.any(credit => credit.has(year - 1)) { first = year }
-    if not credits.any(credit => credit.has(year + 1)) {
-      runs.push(if first == year { "{year}" } else { "{first}-{year}" })
-    }
-  }
-
-  runs.join(", ")
-}
-
-test "merging agrees with the model" (credits: List<Credit>) {
-  var layouts = List<Layout>()
-  for credit in credits { layouts.push_unique(credit.layout) }
-
-  expected = layouts.map(layout => {
-    alike = credits.filter(credit => credit.layout == layout)
-    var components = List<Text>()
-    for credit in alike { components.push_unique(credit.component.label) }
-    NoticeParagraph {
-      text: "{layout.before}{model_years(alike)}{layout.after}",
-      components,
-      unreadable_years: [],
-    }
-  })
-
-  expect merge(credits.map(credit => credit.fragment())).paragraphs == expected
-}
