@@ -9,7 +9,7 @@
 1. A holder's merged years are exactly the years that the merged paragraphs gave that holder. None is added or lost.
 2. Ranges ascend and never overlap or touch, and every run of consecutive years is one range.
 3. Paragraphs merge only when their text matches exactly outside the year lists, and that text is never changed.
-4. Reading a formatted year list back gives the same years.
+4. Reading a formatted year list back gives the same years. A merged paragraph, read again as a fragment, has the same lists and years.
 5. A year list that can't be read is kept verbatim, and keeps its paragraph separate.
 6. Every paragraph of every fragment is in the notice once, and lists exactly the components that it came from.
 7. If part of the bundle can't be read, the call fails. It never returns a partial notice, or a file from outside the bundle.
@@ -21,8 +21,8 @@
   - After a mark: "Copyright" in any case, "Copr.", ©, "(c)" or "SPDX-FileCopyrightText:".
   - After its holder, on a line that begins with "Copyright", © or "(C)", if it's the line's first number and ends the statement. It doesn't count after a word in lower case, a month, or a word such as "Act".
   - At the start of a line that's indented under such a line.
-- In the last two places, and after a bare "(c)", a list has to begin with 19 or 20.
-- A readable list has years from 1000 to 9999 and forward ranges, with commas between them. A range may use -, --, – or —, and spaces may surround a dash or a comma. A list that wraps over lines is written on one.
+- In the last two places, and after a bare "(c)", a list has to begin with 19 or 20. If it would be readable but has a year before 1900, as in `(c) 2015, 1000 copies`, it's all ordinary text.
+- A readable list has years from 1000 to 9999 and forward ranges, with commas between them. A range may use -, --, – or —, and spaces may surround a dash or a comma. A list that wraps over lines counts as one line, and is written on one.
 - Any other list is unreadable, such as `2015-present`, `2015-`, `1997-98`, `2018-2015`, `2015 to 2018` or `2015 2016`. The readable lists in its paragraph are still made minimal.
 - Two consecutive years are a range, as in `2015-2016`.
 - A link to a file in the bundle is followed. Any other link, a pipe or a device fails the call.

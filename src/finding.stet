@@ -5,6 +5,8 @@
 // But it runs on through anything that might belong to it, so that "2015 to present" is one
 // unreadable list, and not the year 2015 and a holder.
 
+import ./year_lists { read_years }
+
 // The bytes from `start` up to, but not including, `end`.
 pub data Span { start: Size, end: Size }
 
@@ -12,13 +14,17 @@ const digits = ascii_set("0123456789")
 
 // Returns where the year lists are, in order.
 pub fn find_year_lists(text: [u8]) -> List<Span> {
-  other_starts = starts_away_from_marks(text)
   var spans = List<Span>(), from = 0
+  var statement_margin: Int? = none
   while text[from..].find_in(digits) is some(offset) {
     start = from + offset
-    if follows_mark(text[from..start], text[start..]) or other_starts.has(start) {
+    place = follow_lines(text, from, start, edit statement_margin)
+    if has_year(text[start..]) and follows_mark(text[..start]) {
       from = list_end(text, start)
       spans.push(Span { start, end: from })
+    } else if has_recent_year(text[start..]) and may_begin_list(text, start, place) {
+      from = list_end(text, start)
+      if not has_early_year(text[start..from]) { spans.push(Span { start, end: from }) }
     } else {
       from = text.skip(start, digits)
     }
@@ -33,26 +39,47 @@ const marks: List<Text> = ["copyright", "copyrighted", "copyrighttext", "copr.",
 const after_mark = ascii_set(" \t\n:,<[(")
 
 // Tests for a list that comes straight after its mark, as in "Copyright (c) 2015".
-fn follows_mark(before: [u8], number: [u8]) -> Bool {
+fn follows_mark(before: [u8]) -> Bool {
   lead = before.trim_end_chars(after_mark)
-  if not lead.ends_with_no_case_ascii("(c)") { return ends_with_mark(lead) and has_year(number) }
+  if not lead.ends_with_no_case_ascii("(c)") { return ends_with_mark(lead) }
 
   // On its own, "(c)" may only be a clause's label, as in "(c) 1000 copies".
-  has_recent_year(number) or (has_year(number) and ends_with_mark(lead[..lead.size - 3].trim_end()))
+  ends_with_mark(lead[..lead.size - 3].trim_end())
 }
+
+// These places are less clear than a mark is, so only recent years count there.
+fn may_begin_list(text: [u8], start: Int, place: Place) -> Bool {
+  text[..start].trim_end_chars(after_mark).ends_with_no_case_ascii("(c)")
+    or place is :hanging
+    or (place is :after_holder and ends_statement(text, start))
+}
+
+// Sorting "(c) 2015, 1000 copies" would put a number first that can't begin a list there.
+fn has_early_year(list: [u8]) -> Bool {
+  written = list.utf8() else return false
+  read_years(written) is some(ranges) and ranges.any(range => range.first < 1900)
+}
+
+// A line's first number may follow its holder, or hang under a copyright line:
+//
+//     Copyright IBM Corp. 2015
+//               2016 Ann Lee
+type Place = after_holder | hanging | elsewhere
 
 // A line's margin is its indentation, along with any comment characters.
 const margin_bytes = ascii_set(" \t*#/")
 const statement_openers: List<Text> = ["Copyright", "COPYRIGHT", "Portions Copyright", "©", "(C)"]
 
-// Returns the starts of the lists that follow their holder, or hang under a copyright line:
+// Goes through the lines that begin between `from` and the number at `start`, and returns that
+// number's place. `statement_margin` is that of the copyright line that they may hang under.
 //
-//     Copyright IBM Corp. 2015
-//               2016 Ann Lee
-fn starts_away_from_marks(text: [u8]) -> Set<Int> {
-  var starts = Set<Int>(), line_start = 0
-  var statement_margin: Int? = none
-  for line in text.split('\n') {
+// A line that begins inside a list is never seen here. Merging may join it to the line above, and
+// that mustn't change which lists are found below it.
+fn follow_lines(text: [u8], from: Int, start: Int, edit statement_margin: Int?) -> Place {
+  var place = Place.elsewhere
+  var line_start = if from == 0 { 0 } else { from + text[from..start].find_or_end('\n') + 1 }
+  while line_start <= start {
+    line = text[line_start..start].cut('\n').0
     margin = line.skip(0, margin_bytes)
     opens_statement = statement_openers.any(opener => line[margin..].starts_with(opener))
     hangs = statement_margin is some(above) and margin > above
@@ -60,20 +87,18 @@ fn starts_away_from_marks(text: [u8]) -> Set<Int> {
       statement_margin = if opens_statement { margin } else { none }
     }
 
-    if line.find_in(digits) is some(column) and has_recent_year(line[column..]) {
-      start = line_start + column
-      if (hangs and column == margin)
-          or (opens_statement
-            and ends_with_holder(line[..column])
-            and ends_statement(text, start)) {
-        starts.add(start)
-      }
+    place = if hangs and margin == line.size {
+      :hanging
+    } else if opens_statement and ends_with_holder(line) {
+      :after_holder
+    } else {
+      :elsewhere
     }
 
     line_start += line.size + 1
   }
 
-  starts
+  place
 }
 
 // A year after one of these belongs to a law, an address or a date.

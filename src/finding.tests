@@ -114,6 +114,21 @@ test "a list may hang under a copyright line" {
   expect lists_in("Copyright 2015 Acme\n    1600 Amphitheatre Parkway") == ["2015"]
 }
 
+test "a list that wraps is still part of its copyright line" {
+  expect lists_in("Copyright 2015,\n2016 Ann\n   2017 Bob") == ["2015,\n2016", "2017"]
+}
+
+test "only a clear mark can have a year before 1900 in its list" {
+  years = each("1899", "2015, 1899", "2015,\n    1899,\n    2016")
+  lead = each("(c) ", "Copyright Acme ", "Copyright Ann\n  ")
+  expect lists_in("Copyright (c) {years}") == [years]
+  expect lists_in("Copyright 2001 Ann\n  {years}") == ["2001"]
+  expect lists_in("(c) {years}") == []
+  expect lists_in("Copyright Acme {years}") == []
+  expect lists_in("{lead}2015, 1900") == ["2015, 1900"]
+  expect lists_in("{lead}2015-1899") == ["2015-1899"]
+}
+
 table Token | spelling: Str {
   mark      | "Copyright"
   symbol    | "©"
