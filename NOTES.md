@@ -15,7 +15,7 @@
 7. If part of the bundle can't be read, the call fails. It never returns a partial notice, or a file from outside the bundle.
 
 ## Other rules
-- Blank lines separate paragraphs. LF and CR LF are the same, a byte order mark is dropped, and all other spacing has to match. The notice uses LF.
+- Blank lines separate paragraphs. CRs at the end of a line and byte order marks at its start are dropped, and all other spacing has to match. The notice uses LF.
 - Paragraphs come in the order that they first appear, and a bundle's files are read in order of their paths.
 - A year list begins with four digits, in one of three places. A number anywhere else is ordinary text.
   - After a mark: "Copyright" in any case, "Copr.", ©, "(c)" or "SPDX-FileCopyrightText:".

@@ -74,7 +74,16 @@ pub fn Paragraph.text(self) -> Text {
 // Paragraphs are separated by blank lines. Their own lines are joined by LF, whatever ended them.
 pub fn split_paragraphs(fragment: Str) -> List<Text> {
   fragment.lines()
+    .map(line => without_file_marks(line))
     .split_where(line => line.is_blank())
     .filter(lines => not lines.is_empty())
     .map(lines => lines.join("\n"))
+}
+
+// A file that was joined from others has a byte order mark where each began, and one that was
+// converted twice ends its lines with CR CR LF.
+fn without_file_marks(line: Str) -> Str {
+  var rest = line.trim_end_chars("\r")
+  while rest.strip_prefix("\u{feff}") is some(shorter) { rest = shorter }
+  rest
 }

@@ -25,6 +25,10 @@ test "sorting a list, or putting it on one line, doesn't change which lists are 
   ])
 }
 
+test "a second reading finds no more line endings or byte order marks to drop" {
+  expect_to_read_back(["one\r\r\ntwo\r", "MIT\n\n\u{feff}Copyright Acme 2016, 2015"])
+}
+
 const openers: List<Text> = ["Copyright ", "Copyright Acme ", "© ", "(c) ", "Copyright:\n  ", "by "]
 const numbers: List<Text> = ["2015", "2016", "2020", "1999", "1850", "2150", "98"]
 
@@ -36,7 +40,18 @@ const endings: List<Text> = [
   "", "", ".", " Ann", ", Åsa", " by Bob", "-present", " - ann", ")", " Act", ", all rights",
 ]
 
-const breaks: List<Text> = ["\n", "\n", "\n  ", "\n    ", "\n * ", " ", "\n\n"]
+const breaks: List<Text> = [
+  "\n",
+  "\n",
+  "\n  ",
+  "\n    ",
+  "\n * ",
+  " ",
+  "\n\n",
+  "\r\r\n",
+  "\r",
+  "\n\n\u{feff}",
+]
 
 fn pick(edit rng: random.Rng, choices: [Text]) -> Text { choices[rng.below(choices.size)] }
 
