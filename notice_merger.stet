@@ -7,7 +7,8 @@ import json
 import system
 import ./src/bundle { Fragment, read_fragments }
 import ./src/merging { Source, merge_paragraphs }
-import ./src/paragraphs { Paragraph, split_paragraphs }
+import ./src/paragraphs { Paragraph }
+import ./src/splitting { split_paragraphs }
 
 pub data NoticeParagraph {
   // The paragraph with its merged years. Its lines are joined by LF, and none follows the last.

@@ -1,4 +1,4 @@
-// Splits a fragment into paragraphs, and sets each one's year lists apart from its wording.
+// Sets a paragraph's year lists apart from its wording.
 
 import ./finding { find_year_lists }
 import ./year_lists { format_years, list_text, list_text_spells, read_years, spells_list }
@@ -69,21 +69,4 @@ pub fn Paragraph.text(self) -> Text {
   }
 
   text + @wording[@lists.size]
-}
-
-// Paragraphs are separated by blank lines. Their own lines are joined by LF, whatever ended them.
-pub fn split_paragraphs(fragment: Str) -> List<Text> {
-  fragment.lines()
-    .map(line => without_file_marks(line))
-    .split_where(line => line.is_blank())
-    .filter(lines => not lines.is_empty())
-    .map(lines => lines.join("\n"))
-}
-
-// A file that was joined from others has a byte order mark where each began, and one that was
-// converted twice ends its lines with CR CR LF.
-fn without_file_marks(line: Str) -> Str {
-  var rest = line.trim_end_chars("\r")
-  while rest.strip_prefix("\u{feff}") is some(shorter) { rest = shorter }
-  rest
 }

@@ -3,7 +3,8 @@
 
 import random
 import /src/merging { Source, merge_paragraphs }
-import /src/paragraphs { Paragraph, split_paragraphs }
+import /src/paragraphs { Paragraph }
+import /src/splitting { split_paragraphs }
 
 fn expect_to_read_back(fragments: [Text]) {
   sources = fragments
