@@ -6,9 +6,10 @@ import io
 import json
 import system
 import ./src/bundle { Fragment, read_fragments }
-import ./src/merging { Source, merge_paragraphs }
-import ./src/paragraphs { Paragraph }
+import ./src/merging { Merged, Source, can_merge, credits, keeps_text, merge_paragraphs }
+import ./src/paragraphs { Paragraph, text_of }
 import ./src/splitting { split_paragraphs }
+import ./src/years { Year }
 
 pub data NoticeParagraph {
   // The paragraph with its merged years. Its lines are joined by LF, and none follows the last.
@@ -36,31 +37,116 @@ export fn merge_bundle(folder: Str) waits -> Notice fails io.Error {
 
 // Merges the paragraphs that differ only in their copyright years.
 export fn merge(fragments: [Fragment]) -> Notice {
-  var sources = List<Source>()
-  for fragment in fragments {
-    for text in split_paragraphs(fragment.text) {
-      sources.push(Source { component: fragment.component, paragraph: Paragraph.parse(text) })
+  // These are the notice's paragraphs, with their year lists still set apart. No two could merge.
+  spec merged = merge_paragraphs(sources_of(fragments))
+  claim result.paragraphs.size == merged.size and every j in 0..merged.size {
+    every i in 0..j { not can_merge(merged[i].original, merged[j].original) }
+  }
+
+  // Each keeps its wording and unreadable lists, and has exactly the years that the fragments gave.
+  claim every at, shown in result.paragraphs {
+    shows(shown, merged[at].paragraph)
+      and keeps_text(merged[at])
+      and every place in 0..merged[at].paragraph.lists.size {
+        every year: Year {
+          credits(merged[at].paragraph, place, year) == any fragment in fragments {
+            any text in split_paragraphs(fragment.text) {
+              can_merge(Paragraph.parse(text), merged[at].original)
+                and credits(Paragraph.parse(text), place, year)
+            }
+          }
+        }
+      }
+  }
+
+  // Every paragraph of every fragment is in the notice, under its component.
+  claim every fragment in fragments {
+    every text in split_paragraphs(fragment.text) {
+      any at, shown in result.paragraphs {
+        can_merge(Paragraph.parse(text), merged[at].original)
+          and shown.components.has(fragment.component)
+      }
     }
   }
 
-  paragraphs = merge_paragraphs(sources).map(merged => NoticeParagraph {
+  // A paragraph lists only components that have it. It lists at least one, and none twice.
+  claim every at, shown in result.paragraphs {
+    every component: Text {
+      if shown.components.has(component) {
+        any fragment in fragments {
+          fragment.component == component and any text in split_paragraphs(fragment.text) {
+            can_merge(Paragraph.parse(text), merged[at].original)
+          }
+        }
+      }
+    }
+  }
+
+  claim every shown in result.paragraphs {
+    shown.components.size > 0 and shown.components.all_distinct(name => name)
+  }
+
+  // The text to save has all of those paragraphs, and nothing else.
+  claim result.text == result.paragraphs.map(section).join("\n")
+
+  paragraphs = merge_paragraphs(sources_of(fragments)).map(notice_paragraph)
+  Notice { text: paragraphs.map(section).join("\n"), paragraphs }
+}
+
+spec fn shows(shown: NoticeParagraph, paragraph: Paragraph) -> Bool {
+  opaque
+
+  shown.text == text_of(paragraph)
+    and shown.unreadable_years
+      == paragraph.lists.filter(list => list.ranges is none).map(list => list.written)
+}
+
+fn notice_paragraph(merged: Merged) -> NoticeParagraph {
+  claim shows(result, merged.paragraph) and result.components == merged.components
+
+  NoticeParagraph {
     text: merged.paragraph.text(),
     components: merged.components,
     unreadable_years: merged.paragraph.lists
       .filter(list => list.ranges is none)
       .map(list => list.written),
-  })
+  }
+}
 
-  Notice { text: paragraphs.map(section).join("\n"), paragraphs }
+fn sources_of(fragments: [Fragment]) -> List<Source> {
+  claim every fragment in fragments {
+    every text in split_paragraphs(fragment.text) {
+      any source in result {
+        source.component == fragment.component and source.paragraph == Paragraph.parse(text)
+      }
+    }
+  }
+
+  claim every source in result {
+    any fragment in fragments {
+      source.component == fragment.component and any text in split_paragraphs(fragment.text) {
+        source.paragraph == Paragraph.parse(text)
+      }
+    }
+  }
+
+  fragments.flat_map(fragment => split_paragraphs(fragment.text)
+    .map(text => Source { component: fragment.component, paragraph: Paragraph.parse(text) }))
 }
 
 fn section(paragraph: NoticeParagraph) -> Text {
+  spec heading = "Components: " + paragraph.components.map(name => listed_name(name)).join(", ")
+  claim result == heading + "\n" + paragraph.text + "\n"
+
   names = paragraph.components.map(name => listed_name(name)).join(", ")
   "Components: {names}\n{paragraph.text}\n"
 }
 
 // A name is quoted if it could be taken for two names or for none, or could add a line of its own.
 fn listed_name(name: Str) -> Text {
+  claim result == name or result == json.quote(name)
+  claim not result.has('\n')
+
   is_unclear = name.is_blank() or name.has(',') or name.has('"') or name.has_controls()
   if is_unclear { json.quote(name) } else { name }
 }

@@ -22,7 +22,7 @@ spec fn is_readable(paragraph: Paragraph) -> Bool {
 }
 
 // The paragraph's list at this position has the year.
-spec fn credits(paragraph: Paragraph, at: Int, year: Int) -> Bool {
+pub spec fn credits(paragraph: Paragraph, at: Int, year: Int) -> Bool {
   0 <= at < paragraph.lists.size
     and paragraph.lists[at].ranges is some(ranges)
     and covers(ranges, year)
@@ -69,10 +69,12 @@ pub fn merge_paragraphs(sources: [Source]) -> List<Merged> {
     }
   }
 
+  claim every merged in result { merged.components.all_distinct(name => name) }
+
   group_sources(sources).map(group => combine(group))
 }
 
-spec fn keeps_text(merged: Merged) -> Bool {
+pub spec fn keeps_text(merged: Merged) -> Bool {
   merged.paragraph.wording == merged.original.wording and every at, list in merged.original.lists {
     if list.ranges is none {
       merged.paragraph.lists[at] == list
@@ -152,6 +154,8 @@ fn combine(group: [Source]) -> Merged {
   claim every component: Text {
     result.components.has(component) == any source in group { source.component == component }
   }
+
+  claim result.components.all_distinct(name => name)
 
   original = group[0].paragraph
   lists = List.filled_by(original.lists.size, at => combine_list(group, at))
