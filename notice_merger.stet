@@ -89,6 +89,10 @@ export fn merge(fragments: [Fragment]) -> Notice {
   // The text to save has all of those paragraphs, and nothing else.
   claim result.text == result.paragraphs.map(section).join("\n")
 
+  // No text can make the call crash or hang.
+  claim never panics
+  claim terminates
+
   paragraphs = merge_paragraphs(sources_of(fragments)).map(notice_paragraph)
   Notice { text: paragraphs.map(section).join("\n"), paragraphs }
 }

@@ -12,11 +12,42 @@ pub data Span { start: Size, end: Size }
 
 const digits = ascii_set("0123456789")
 
+// The span begins with four digits, and cuts no number, word or character in two.
+pub spec fn is_whole(text: [u8], span: Span) -> Bool {
+  span.start + 4 <= span.end <= text.size
+    and begins_year(text, span.start)
+    and (span.start == 0 or not text[span.start - 1].is_digit())
+    and is_word_end(text, span.end)
+}
+
+spec fn begins_year(text: [u8], start: Int) -> Bool {
+  0 <= start <= text.size - 4 and every at in start..start + 4 { text[at].is_digit() }
+}
+
+spec fn is_word_end(text: [u8], end: Int) -> Bool {
+  end == text.size
+    or (0 <= end < text.size
+      and text[end] < 128
+      and not text[end].is_letter()
+      and not text[end].is_digit())
+}
+
 // Returns where the year lists are, in order.
 pub fn find_year_lists(text: [u8]) -> List<Span> {
+  claim never panics
+  claim terminates
+  claim every span in result { is_whole(text, span) }
+  claim every at in 1..result.size { result[at - 1].end < result[at].start }
+
   var spans = List<Span>(), from = 0
   var statement_margin: Int? = none
   while text[from..].find_in(digits) is some(offset) {
+    invariant 0 <= from <= text.size
+      and (from == 0 or from == text.size or not text[from].is_digit())
+    invariant every span in spans { is_whole(text, span) and span.end <= from }
+    invariant every at in 1..spans.size { spans[at - 1].end < spans[at].start }
+    decreases text.size - from
+
     start = from + offset
     place = follow_lines(text, from, start, edit statement_margin)
     if has_year(text[start..]) and follows_mark(text[..start]) {
@@ -49,6 +80,8 @@ fn follows_mark(before: [u8]) -> Bool {
 
 // These places are less clear than a mark is, so only recent years count there.
 fn may_begin_list(text: [u8], start: Int, place: Place) -> Bool {
+  proved require begins_year(text, start)
+
   text[..start].trim_end_chars(after_mark).ends_with_no_case_ascii("(c)")
     or place is :hanging
     or (place is :after_holder and ends_statement(text, start))
@@ -76,6 +109,8 @@ const statement_openers: List<Text> = ["Copyright", "COPYRIGHT", "Portions Copyr
 // A line that begins inside a list is never seen here. Merging may join it to the line above, and
 // that mustn't change which lists are found below it.
 fn follow_lines(text: [u8], from: Int, start: Int, edit statement_margin: Int?) -> Place {
+  proved require 0 <= from <= start <= text.size
+
   var place = Place.elsewhere
   var line_start = if from == 0 { 0 } else { from + text[from..start].find_or_end('\n') + 1 }
   while line_start <= start {
@@ -117,6 +152,8 @@ fn ends_with_holder(lead: [u8]) -> Bool {
 
 // A number with more after it is part of the holder's name, as in "Copyright Studio 2000 Ltd".
 fn ends_statement(text: [u8], start: Int) -> Bool {
+  proved require begins_year(text, start)
+
   rest = text[list_end(text, start)..].cut('\n').0.trim_start_chars(after_mark)
   rest.is_empty() or rest[0] is '.' | ')' or rest.starts_with_no_case_ascii("all rights")
 }
@@ -124,6 +161,8 @@ fn ends_statement(text: [u8], start: Int) -> Bool {
 fn ends_with_mark(text: [u8]) -> Bool { marks.any(mark => text.ends_with_no_case_ascii(mark)) }
 
 fn has_year(number: [u8]) -> Bool {
+  claim result == begins_year(number, 0)
+
   number.size >= 4 and number[..4].all(byte => byte.is_digit())
 }
 
@@ -144,8 +183,14 @@ const period_words: List<Text> = [
 ]
 
 fn list_end(text: [u8], start: Int) -> Int {
+  proved require begins_year(text, start)
+  claim start + 4 <= result <= text.size and is_word_end(text, result)
+
   var end = word_end(text, start), from = end
   loop {
+    invariant start + 4 <= end <= from <= text.size and is_word_end(text, end)
+    decreases text.size - from
+
     next = gap_end(text, from)
     after = word_end(text, next)
     word = text[next..after]
@@ -179,12 +224,19 @@ fn continues_list(gap: [u8], word: [u8]) -> Bool {
 
 // A word keeps what's attached to it, as in "2015-" or "2015+", apart from a full stop.
 fn word_end(text: [u8], start: Int) -> Int {
+  proved require 0 <= start <= text.size
+  claim start <= result <= text.size and is_word_end(text, result)
+  claim if begins_year(text, start) { result >= start + 4 }
+
   end = start + text[start..].find_in_or_end(word_stops)
   if text[start..end].ends_with(".") { end - 1 } else { end }
 }
 
 // Skips the spaces, punctuation and dashes between two words.
 fn gap_end(text: [u8], start: Int) -> Int {
+  proved require 0 <= start <= text.size
+  claim start <= result <= text.size
+
   var end = text.skip(start, punctuation)
   while long_dashes.first_where(dash => text[end..].starts_with(dash)) is some(dash) {
     end = text.skip(end + dash.size, punctuation)
