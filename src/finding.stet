@@ -5,6 +5,10 @@
 // But it runs on through anything that might belong to it, so that "2015 to present" is one
 // unreadable list, and not the year 2015 and a holder.
 
+import ./list_rules {
+  begins_year, ends_in_mark, has_statement_before, is_hanging, is_labeled, is_list_place, is_margin,
+  is_marked, is_on_statement, is_opener, is_statement, is_whole, is_word_end,
+}
 import ./year_lists { read_years }
 
 // The bytes from `start` up to, but not including, `end`.
@@ -12,40 +16,25 @@ pub data Span { start: Size, end: Size }
 
 const digits = ascii_set("0123456789")
 
-// The span begins with four digits, and cuts no number, word or character in two.
-pub spec fn is_whole(text: [u8], span: Span) -> Bool {
-  span.start + 4 <= span.end <= text.size
-    and begins_year(text, span.start)
-    and (span.start == 0 or not text[span.start - 1].is_digit())
-    and is_word_end(text, span.end)
-}
-
-spec fn begins_year(text: [u8], start: Int) -> Bool {
-  0 <= start <= text.size - 4 and every at in start..start + 4 { text[at].is_digit() }
-}
-
-spec fn is_word_end(text: [u8], end: Int) -> Bool {
-  end == text.size
-    or (0 <= end < text.size
-      and text[end] < 128
-      and not text[end].is_letter()
-      and not text[end].is_digit())
-}
-
 // Returns where the year lists are, in order.
 pub fn find_year_lists(text: [u8]) -> List<Span> {
   claim never panics
   claim terminates
-  claim every span in result { is_whole(text, span) }
+  claim every span in result { is_whole(text, span.start, span.end) }
   claim every at in 1..result.size { result[at - 1].end < result[at].start }
+
+  // A number anywhere else is never taken for a year.
+  claim every span in result { is_list_place(text, span.start) }
 
   var spans = List<Span>(), from = 0
   var statement_margin: Int? = none
   while text[from..].find_in(digits) is some(offset) {
     invariant 0 <= from <= text.size
       and (from == 0 or from == text.size or not text[from].is_digit())
-    invariant every span in spans { is_whole(text, span) and span.end <= from }
+    invariant every span in spans { is_whole(text, span.start, span.end) and span.end <= from }
     invariant every at in 1..spans.size { spans[at - 1].end < spans[at].start }
+    invariant every span in spans { is_list_place(text, span.start) }
+    invariant if statement_margin is some(above) { has_statement_before(text, from, above) }
     decreases text.size - from
 
     start = from + offset
@@ -71,6 +60,8 @@ const after_mark = ascii_set(" \t\n:,<[(")
 
 // Tests for a list that comes straight after its mark, as in "Copyright (c) 2015".
 fn follows_mark(before: [u8]) -> Bool {
+  claim result == is_marked(before)
+
   lead = before.trim_end_chars(after_mark)
   if not lead.ends_with_no_case_ascii("(c)") { return ends_with_mark(lead) }
 
@@ -81,6 +72,7 @@ fn follows_mark(before: [u8]) -> Bool {
 // These places are less clear than a mark is, so only recent years count there.
 fn may_begin_list(text: [u8], start: Int, place: Place) -> Bool {
   proved require begins_year(text, start)
+  claim if result { is_labeled(text[..start]) or place is not :elsewhere }
 
   text[..start].trim_end_chars(after_mark).ends_with_no_case_ascii("(c)")
     or place is :hanging
@@ -110,13 +102,32 @@ const statement_openers: List<Text> = ["Copyright", "COPYRIGHT", "Portions Copyr
 // that mustn't change which lists are found below it.
 fn follow_lines(text: [u8], from: Int, start: Int, edit statement_margin: Int?) -> Place {
   proved require 0 <= from <= start <= text.size
+  proved require every at in from..start { not text[at].is_digit() }
+  proved require if statement_margin is some(above) { has_statement_before(text, from, above) }
+  claim if statement_margin is some(above) { has_statement_before(text, start, above) }
+  claim if result is :after_holder { is_on_statement(text, start) }
+  claim if result is :hanging { is_hanging(text, start) }
 
   var place = Place.elsewhere
   var line_start = if from == 0 { 0 } else { from + text[from..start].find_or_end('\n') + 1 }
   while line_start <= start {
+    invariant from <= line_start <= start + 1
+    invariant line_start == 0 or line_start > start or text[line_start - 1] == '\n'
+    invariant if statement_margin is some(above) {
+      has_statement_before(text, min(line_start, start), above)
+    }
+
+    invariant if line_start > start and place is :after_holder { is_on_statement(text, start) }
+    invariant if line_start > start and place is :hanging { is_hanging(text, start) }
+
     line = text[line_start..start].cut('\n').0
     margin = line.skip(0, margin_bytes)
-    opens_statement = statement_openers.any(opener => line[margin..].starts_with(opener))
+    opens_statement = starts_with_opener(line[margin..])
+    prove is_margin(text, line_start, line_start + margin)
+    prove if opens_statement {
+      is_statement(text, line_start, margin) and margin < line.size
+    }
+
     hangs = statement_margin is some(above) and margin > above
     if not hangs {
       statement_margin = if opens_statement { margin } else { none }
@@ -134,6 +145,12 @@ fn follow_lines(text: [u8], from: Int, start: Int, edit statement_margin: Int?) 
   }
 
   place
+}
+
+fn starts_with_opener(text: [u8]) -> Bool {
+  claim result == is_opener(text, 0)
+
+  statement_openers.any(opener => text.starts_with(opener))
 }
 
 // A year after one of these belongs to a law, an address or a date.
@@ -158,7 +175,11 @@ fn ends_statement(text: [u8], start: Int) -> Bool {
   rest.is_empty() or rest[0] is '.' | ')' or rest.starts_with_no_case_ascii("all rights")
 }
 
-fn ends_with_mark(text: [u8]) -> Bool { marks.any(mark => text.ends_with_no_case_ascii(mark)) }
+fn ends_with_mark(text: [u8]) -> Bool {
+  claim result == ends_in_mark(text)
+
+  marks.any(mark => text.ends_with_no_case_ascii(mark))
+}
 
 fn has_year(number: [u8]) -> Bool {
   claim result == begins_year(number, 0)
