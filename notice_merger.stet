@@ -6,6 +6,7 @@ import io
 import json
 import system
 import ./src/bundle { Fragment, read_fragments }
+import ./src/list_rules { mentions_copyright }
 import ./src/merging { Merged, Source, can_merge, credits, keeps_text, merge_paragraphs }
 import ./src/paragraphs { Paragraph, text_of }
 import ./src/splitting { split_paragraphs }
@@ -95,6 +96,26 @@ export fn merge(fragments: [Fragment]) -> Notice {
 
   paragraphs = merge_paragraphs(sources_of(fragments)).map(notice_paragraph)
   Notice { text: paragraphs.map(section).join("\n"), paragraphs }
+}
+
+// A paragraph that doesn't mention copyright reaches the notice word for word, numbers and all.
+pub proof fn other_text_is_kept(fragments: [Fragment], fragment: Fragment, text: Text) {
+  require fragments.has(fragment), split_paragraphs(fragment.text).has(text)
+  require not mentions_copyright(text)
+  claim any shown in merge(fragments).paragraphs {
+    shown.text == text and shown.components.has(fragment.component)
+  }
+
+  paragraph = Paragraph.parse(text)
+  merged = merge_paragraphs(sources_of(fragments))
+  prove paragraph.lists.size == 0 and paragraph.wording[0] == text
+  prove every at, shown in merge(fragments).paragraphs {
+    if can_merge(paragraph, merged[at].original) { shown.text == text }
+  } by {
+    prove merged[at].paragraph.wording == paragraph.wording
+    prove text_of(merged[at].paragraph) == text
+    prove shows(shown, merged[at].paragraph)
+  }
 }
 
 spec fn shows(shown: NoticeParagraph, paragraph: Paragraph) -> Bool {

@@ -7,14 +7,22 @@
 
 import ./list_rules {
   begins_year, ends_in_mark, has_statement_before, is_hanging, is_labeled, is_list_place, is_margin,
-  is_marked, is_on_statement, is_opener, is_statement, is_whole, is_word_end,
+  is_marked, is_on_statement, is_opener, is_statement, is_whole, is_word_end, no_mark_inside,
 }
-import ./year_lists { read_years }
+import ./year_lists { a_readable_list_has_no_words, is_list_byte, read_years }
 
 // The bytes from `start` up to, but not including, `end`.
 pub data Span { start: Size, end: Size }
 
 const digits = ascii_set("0123456789")
+
+spec fn has_marked_years(spans: [Span], text: [u8], end: Int) -> Bool {
+  every at in 0..end {
+    if begins_year(text, at) and is_marked(text[..at]) {
+      any span in spans { span.start <= at < span.end }
+    }
+  }
+}
 
 // Returns where the year lists are, in order.
 pub fn find_year_lists(text: [u8]) -> List<Span> {
@@ -26,6 +34,9 @@ pub fn find_year_lists(text: [u8]) -> List<Span> {
   // A number anywhere else is never taken for a year.
   claim every span in result { is_list_place(text, span.start) }
 
+  // A year that follows a clear mark is always in a list.
+  claim has_marked_years(result, text, text.size)
+
   var spans = List<Span>(), from = 0
   var statement_margin: Int? = none
   while text[from..].find_in(digits) is some(offset) {
@@ -34,6 +45,7 @@ pub fn find_year_lists(text: [u8]) -> List<Span> {
     invariant every span in spans { is_whole(text, span.start, span.end) and span.end <= from }
     invariant every at in 1..spans.size { spans[at - 1].end < spans[at].start }
     invariant every span in spans { is_list_place(text, span.start) }
+    invariant has_marked_years(spans, text, from)
     invariant if statement_margin is some(above) { has_statement_before(text, from, above) }
     decreases text.size - from
 
@@ -44,9 +56,14 @@ pub fn find_year_lists(text: [u8]) -> List<Span> {
       spans.push(Span { start, end: from })
     } else if has_recent_year(text[start..]) and may_begin_list(text, start, place) {
       from = list_end(text, start)
-      if not has_early_year(text[start..from]) { spans.push(Span { start, end: from }) }
+      if has_early_year(text[start..from]) {
+        proof no_mark_inside(text, start, from)
+      } else {
+        spans.push(Span { start, end: from })
+      }
     } else {
       from = text.skip(start, digits)
+      proof no_mark_inside(text, start, from)
     }
   }
 
@@ -81,8 +98,14 @@ fn may_begin_list(text: [u8], start: Int, place: Place) -> Bool {
 
 // Sorting "(c) 2015, 1000 copies" would put a number first that can't begin a list there.
 fn has_early_year(list: [u8]) -> Bool {
+  claim if result {
+    every byte in list { is_list_byte(byte) }
+  }
+
   written = list.utf8() else return false
-  read_years(written) is some(ranges) and ranges.any(range => range.first < 1900)
+  ranges = read_years(written) else return false
+  proof a_readable_list_has_no_words(written, ranges)
+  ranges.any(range => range.first < 1900)
 }
 
 // A line's first number may follow its holder, or hang under a copyright line:

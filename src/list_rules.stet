@@ -3,6 +3,10 @@
 // The words and characters are spelled out again here on purpose. The finder decides which text may
 // be rewritten, so a change to its tables shouldn't pass unless these rules change too.
 
+import ./year_lists { is_list_byte }
+
+part proofs/list_rules
+
 // The text from `start` to `end` begins with four digits, and cuts no number, word or character.
 pub spec fn is_whole(text: [u8], start: Int, end: Int) -> Bool {
   start + 4 <= end <= text.size
@@ -102,4 +106,9 @@ pub spec fn is_hanging(text: [u8], start: Int) -> Bool {
     is_margin(text, line_start, start)
       and any margin in 0..start - line_start { has_statement_before(text, line_start, margin) }
   }
+}
+
+// The text has a mark or a "(c)" somewhere.
+pub spec fn mentions_copyright(text: [u8]) -> Bool {
+  any end in 0..=text.size { ends_in_mark(text[..end]) or ends_in(text[..end], "(c)") }
 }

@@ -1,6 +1,7 @@
 // Sets a paragraph's year lists apart from its wording.
 
-import ./finding { find_year_lists }
+import ./finding { Span, find_year_lists }
+import ./list_rules { every_place_has_a_mark, mentions_copyright }
 import ./year_lists { format_years, list_text, list_text_spells, read_years, spells_list }
 import ./years { YearRange }
 
@@ -42,13 +43,33 @@ pub spec fn text_of(paragraph: Paragraph) -> [u8] {
   woven(paragraph.wording[..count], paragraph.lists) + paragraph.wording[count]
 }
 
+spec fn end_before(spans: [Span], at: Int) -> Int {
+  if spans.get(at - 1) is some(span) { span.end } else { 0 }
+}
+
 pub fn Paragraph.parse(text: Str) -> Paragraph {
   // Wherever the lists are found, no text is lost or changed.
   claim text_of(result) == text
 
+  // Its lists are just those that were found, each at its own place.
+  spec spans = find_year_lists(text)
+  claim result.lists.size == spans.size and every at, span in spans {
+    result.wording[at] == text.bytes[end_before(spans, at)..span.start]
+      and result.lists[at].written == text.bytes[span.start..span.end]
+  }
+
+  claim if not mentions_copyright(text) { result.lists.size == 0 } by {
+    if spans.size > 0 { every_place_has_a_mark(text, spans[0].start) }
+  }
+
   var wording = List<Text>(), lists = List<YearList>(), from = 0
-  for span in find_year_lists(text) {
+  for done, span in find_year_lists(text) {
     invariant woven(wording, lists) == text.bytes[..from]
+    invariant from == end_before(spans, done) and lists.size == done and wording.size == done
+    invariant every at in 0..done {
+      wording[at] == text.bytes[end_before(spans, at)..spans[at].start]
+        and lists[at].written == text.bytes[spans[at].start..spans[at].end]
+    }
 
     wording.push(text[from..span.start])
     lists.push(YearList.read(text[span.start..span.end]))

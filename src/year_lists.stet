@@ -112,3 +112,23 @@ pub proof fn formatted_years_read_back(ranges: [YearRange]) {
 
   list_text_spells(ranges)
 }
+
+// A digit, a comma, ASCII whitespace, or a byte of "-", "–" or "—".
+pub spec fn is_list_byte(byte: u8) -> Bool {
+  byte.is_digit() or byte.is_space() or byte is ',' | '-' | 0xe2 | 0x80 | 0x93 | 0x94
+}
+
+// Only a readable list is ever rewritten, so no word of a notice can be lost that way.
+pub proof fn a_readable_list_has_no_words(text: [u8], ranges: [YearRange]) {
+  require spells_list(text, ranges)
+  claim every byte in text { is_list_byte(byte) }
+
+  if text.size > 0 {
+    items = text.parts(',')
+    prove every i in 0..items.size { has_list_bytes(items[i]) } by {
+      item_has_no_words(items[i], ranges[i])
+    }
+
+    items_have_every_byte(text)
+  }
+}

@@ -1,0 +1,58 @@
+part of list_rules
+
+pub proof fn every_place_has_a_mark(text: [u8], start: Int) {
+  require is_list_place(text, start)
+  claim mentions_copyright(text)
+
+  lead = text[..start].trim_end_chars(padding)
+  prove lead == text[..lead.size]
+  mark_at(text, lead.size)
+  if ends_in(lead, "(c)") or ends_in_mark(lead) { return }
+  prove any at in 0..text.size { is_opener(text, at) }
+  prove every at in 0..text.size {
+    if is_opener(text, at) { mentions_copyright(text) }
+  } by {
+    an_opener_is_a_mark(text, at)
+  }
+}
+
+proof fn an_opener_is_a_mark(text: [u8], at: Int) {
+  require is_opener(text, at)
+  claim mentions_copyright(text)
+
+  size = if appears_at(text, "©", at) {
+    2
+  } else if appears_at(text, "(C)", at) {
+    3
+  } else if appears_at(text, "Portions Copyright", at) {
+    18
+  } else {
+    9
+  }
+
+  prove ends_in(text[..at + size], "copyright")
+    or ends_in(text[..at + size], "©")
+    or ends_in(text[..at + size], "(c)")
+  mark_at(text, at + size)
+}
+
+proof fn mark_at(text: [u8], end: Int) {
+  require 0 <= end <= text.size
+  claim if ends_in_mark(text[..end]) or ends_in(text[..end], "(c)") { mentions_copyright(text) }
+}
+
+// A number or a readable list has no mark inside it, so the finder can pass over one.
+pub proof fn no_mark_inside(text: [u8], start: Int, end: Int) {
+  require 0 <= start < end <= text.size, text[start].is_digit()
+  require every at in start..end { is_list_byte(text[at]) }
+  claim every at in start + 1..=end { not is_marked(text[..at]) } by {
+    lead = text[..at].trim_end_chars(padding)
+    prove lead.size > start and is_list_byte(lead[lead.size - 1])
+    no_mark_ends_in_list_byte(lead)
+  }
+}
+
+proof fn no_mark_ends_in_list_byte(text: [u8]) {
+  require text.size > 0, is_list_byte(text[text.size - 1])
+  claim not ends_in_mark(text) and not ends_in(text, "(c)")
+}
