@@ -32,6 +32,9 @@ pub data Notice {
 // fragment of the component that its folder names. The call fails if any of them can't be read.
 export fn merge_bundle(folder: Str) waits -> Notice fails io.Error {
   claim never uses files except [files.read]
+  claim if succeeds {
+    any read_fragments(_) returned fragments { result == merge(fragments) }
+  }
 
   merge(read_fragments(system.any_path(folder)))
 }

@@ -85,3 +85,14 @@ test "whatever the disk does, the notice is whole or the call fails" {
     expect notice.text == bundle_notice
   })
 }
+
+test "a file or a folder that may not be read fails the call" {
+  path = each("bundle/zlib/NOTICE", "bundle/@scope/left")
+  Fs.denied.push(path)
+  expect merge_bundle("bundle") fails io.Error { reason: :denied, .. }
+}
+
+test "a hidden folder is never entered, so its files can't fail the call" {
+  Fs.denied.push("bundle/.git/config")
+  expect merge_bundle("bundle").text == bundle_notice
+}

@@ -7,23 +7,68 @@ pub data Fragment { component: Text, text: Text }
 
 // Returns a fragment for each file in the folder or below it, in order of their paths.
 pub fn read_fragments(folder: Path) -> List<Fragment> {
+  // Each of the walk's files becomes a fragment with the text that was read, or the call fails.
+  claim if succeeds {
+    any io.walk(walked, _, _) returned entries {
+      listed = entries.filter(entry => is_fragment(entry))
+      walked == folder and result.size == listed.size and every at, file in listed {
+        result[at].component == component_of(file.name)
+          and any read_file(path) returned text { path == file.path and text == result[at].text }
+      }
+    }
+  }
+
+  // Nothing else is read.
+  claim never uses files except [io.walk, read_file]
+  claim before read_file(path) {
+    any io.walk(walked, _, _) returned entries {
+      walked == folder and any entry in entries { is_fragment(entry) and entry.path == path }
+    }
+  }
+
+  listed = io.walk(folder, enter: name => not is_hidden(name)).filter(entry => is_fragment(entry))
   var fragments = List<Fragment>()
-  for entry in io.walk(folder, enter: name => not is_hidden(name)) {
-    if is_hidden(entry.name) or entry.stat.kind is :folder { continue }
-    fragments.push(Fragment { component: component_of(entry.name), text: read_file(entry.path) })
+  for done, file in listed {
+    invariant fragments.size == done and every at in 0..done {
+      fragments[at].component == component_of(listed[at].name)
+        and any read_file(path) returned text {
+          path == listed[at].path and text == fragments[at].text
+        }
+    }
+
+    fragments.push(Fragment { component: component_of(file.name), text: read_file(file.path) })
   }
 
   fragments
 }
 
+fn is_fragment(entry: io.WalkEntry) -> Bool {
+  // Only a hidden file is left out, since any other guess from a name could lose a notice.
+  claim if entry.stat.kind is not :folder and not has_leading_dot(entry.name) { result }
+
+  not is_hidden(entry.name) and entry.stat.kind is not :folder
+}
+
 // Archivers and version control leave files such as .DS_Store and .git behind.
-fn is_hidden(name: Str) -> Bool { name.split('/').any(part => part.starts_with(".")) }
+fn is_hidden(name: Str) -> Bool {
+  claim result == has_leading_dot(name)
+
+  name.split('/').any(part => part.starts_with("."))
+}
+
+spec fn has_leading_dot(name: [u8]) -> Bool {
+  any part in name.parts('/') { part.size > 0 and part[0] == '.' }
+}
 
 // A component is named by the folder that holds its fragment, or at the top by the file itself.
 fn component_of(name: Str) -> Str { name.cut_last('/').0 }
 
 // A walk's path follows a link only as far as it stays in the bundle.
 fn read_file(path: Path) -> Text {
+  claim if succeeds {
+    any io.read_text(from, _) returned text { from == path and result == text }
+  }
+
   stat = io.stat(path) else fail io.error(path, :missing)
 
   // Reading a pipe would wait forever.
