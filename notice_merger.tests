@@ -41,6 +41,13 @@ test "a component's name can't pass for other names or add a line" {
   expect notice.text == `Components: "a, b", "c\n\nGPL", ""` + "\nMIT\n"
 }
 
+test listed_name {
+  "@scope/Åsa 2" => "@scope/Åsa 2"
+  `"a"`          => `"\"a\""`
+  " "            => `" "`
+  "a\rb"         => `"a\rb"`
+}
+
 // ## Bundles
 
 fn disk_with_bundle() -> FakeDisk {

@@ -14,6 +14,9 @@ test "a list follows a copyright mark" {
     "Copyright <",
     " * Portions copyright\n   ",
     "SPDX-FileCopyrightText: ",
+    "copyrighted ",
+    "Ⓒ ",
+    "&copy; ",
   )
   expect lists_in("{mark}2015-2017, 2020 Acme") == ["2015-2017, 2020"]
 }
@@ -51,6 +54,15 @@ test "a list stops at its holder" {
     "\n1. Terms",
     ",\nAcme",
     ">",
+    "]",
+    "; Acme",
+    ": Acme",
+    `"`,
+    "'s authors",
+    "<ann@example.org>",
+    "[Acme]",
+    "(Acme)",
+    "\tAcme",
   )
   expect lists_in("Copyright 2015, 2017{holder}") == ["2015, 2017"]
 }
@@ -63,6 +75,9 @@ test "a list takes in everything that may belong to it" {
     "1994,\n * 1996",
     "2015-present",
     "2015 - Present",
+    "2015 — 2017",
+    "2015 or later",
+    "1997,\n  98",
     "2015 –\npresent",
     "2015, present",
     "2015 to date",
@@ -84,9 +99,44 @@ test "a list takes in everything that may belong to it" {
   expect lists_in("Copyright {list} Acme") == [list]
 }
 
+test "a word for a period of time belongs to the list, in any case" {
+  word = each(
+    "to",
+    "through",
+    "thru",
+    "till",
+    "until",
+    "present",
+    "now",
+    "today",
+    "date",
+    "current",
+    "later",
+    "onward",
+    "onwards",
+    "ongoing",
+    "beyond",
+    "ONWARDS",
+  )
+  expect lists_in("Copyright 2015 {word} Acme") == ["2015 {word}"]
+}
+
 test "a list may follow its holder, at the end of the statement" {
-  holder = each("Copyright IBM Corp.", " * (C) Paul Evans,", "© Ann <ann@example.org>")
-  ending = each("", ".", ". Used with permission.", ", All Rights Reserved", "\nTerms follow.")
+  holder = each(
+    "Copyright IBM Corp.",
+    " * (C) Paul Evans,",
+    "© Ann <ann@example.org>",
+    "# COPYRIGHT ACME",
+    "//\tPortions Copyright Acme",
+  )
+  ending = each(
+    "",
+    ".",
+    ". Used with permission.",
+    ", All Rights Reserved",
+    " all rights reserved",
+    "\nTerms follow.",
+  )
   expect lists_in("{holder} 2010-2012, 2015{ending}") == ["2010-2012, 2015"]
   expect lists_in("Copyright The Internet Society (2003).") == ["2003"]
   expect lists_in("Copyright Acme 2015-present") == ["2015-present"]
@@ -104,6 +154,34 @@ test "a law, an address, a date or a name on a copyright line has no list" {
     "Copyright Studio2000",
   )
   expect lists_in(text) == []
+}
+
+test "a year after a law, an address or a month isn't its holder's, in any case" {
+  word = each(
+    "Act",
+    "Treaty",
+    "Convention",
+    "Directive",
+    "Regulations",
+    "Law",
+    "Box",
+    "Suite",
+    "Version",
+    "January",
+    "February",
+    "March",
+    "April",
+    "May",
+    "June",
+    "July",
+    "August",
+    "September",
+    "October",
+    "November",
+    "December",
+    "ACT",
+  )
+  expect lists_in("Copyright Acme {word} 2001") == []
 }
 
 test "a list may hang under a copyright line" {

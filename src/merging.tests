@@ -39,3 +39,8 @@ test "one unreadable list keeps its whole paragraph separate" {
   expect merged(["© 2018-2015 Ann\n© 2002, 2001 Bob", "© 2018-2015 Ann\n© 2003 Bob"])
     == ["a: © 2018-2015 Ann\n© 2001-2002 Bob", "b: © 2018-2015 Ann\n© 2003 Bob"]
 }
+
+test "beside an unreadable list, the same years in another spelling don't make a copy" {
+  expect merged(["© 2015-now Ann\n© 2002, 2001 Bob", "© 2015-now Ann\n© 2001-2002 Bob"])
+    == ["a: © 2015-now Ann\n© 2001-2002 Bob", "b: © 2015-now Ann\n© 2001-2002 Bob"]
+}
