@@ -100,25 +100,13 @@ test "a list takes in everything that may belong to it" {
 }
 
 test "a word for a period of time belongs to the list, in any case" {
-  word = each(
-    "to",
-    "through",
-    "thru",
-    "till",
-    "until",
-    "present",
-    "now",
-    "today",
-    "date",
-    "current",
-    "later",
-    "onward",
-    "onwards",
-    "ongoing",
-    "beyond",
-    "ONWARDS",
-  )
-  expect lists_in("Copyright 2015 {word} Acme") == ["2015 {word}"]
+  words = """
+    to through thru till until present now today date current later onward onwards ongoing beyond
+    ONWARDS
+    """
+  for word in words.words() {
+    expect lists_in("Copyright 2015 {word} Acme") == ["2015 {word}"]
+  }
 }
 
 test "a list may follow its holder, at the end of the statement" {
@@ -157,31 +145,11 @@ test "a law, an address, a date or a name on a copyright line has no list" {
 }
 
 test "a year after a law, an address or a month isn't its holder's, in any case" {
-  word = each(
-    "Act",
-    "Treaty",
-    "Convention",
-    "Directive",
-    "Regulations",
-    "Law",
-    "Box",
-    "Suite",
-    "Version",
-    "January",
-    "February",
-    "March",
-    "April",
-    "May",
-    "June",
-    "July",
-    "August",
-    "September",
-    "October",
-    "November",
-    "December",
-    "ACT",
-  )
-  expect lists_in("Copyright Acme {word} 2001") == []
+  words = """
+    Act ACT Treaty Convention Directive Regulations Law Box Suite Version
+    January February March April May June July August September October November December
+    """
+  for word in words.words() { expect lists_in("Copyright Acme {word} 2001") == [] }
 }
 
 test "a list may hang under a copyright line" {
