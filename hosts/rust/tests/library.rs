@@ -139,3 +139,11 @@ fn a_huge_paragraph_merges() {
         notice.text == format!("Components: a\n{}", "Copyright Acme 2015-2016\n".repeat(100_000))
     );
 }
+
+// Each of these lines could begin a list, so reading on from every one of them would take hours.
+#[test]
+fn a_huge_run_of_numbers_that_is_not_a_list_is_kept() {
+    let text = format!("Copyright Acme\n{}  1850", "  2015,\n".repeat(500_000));
+    let notice = merge(&[Fragment { component: "a".into(), text: text.clone() }]).unwrap();
+    assert!(notice.text == format!("Components: a\n{text}\n"));
+}
