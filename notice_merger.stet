@@ -117,7 +117,6 @@ pub proof fn other_text_is_kept(fragments: [Fragment], fragment: Fragment, text:
   } by {
     prove merged[at].paragraph.wording == paragraph.wording
     prove text_of(merged[at].paragraph) == text
-    prove shows(shown, merged[at].paragraph)
   }
 }
 

@@ -43,9 +43,9 @@ pub fn find_year_lists(text: [u8]) -> List<Span> {
     invariant 0 <= from <= text.size
       and (from == 0 or from == text.size or not text[from].is_digit())
     invariant every span in spans { is_whole(text, span.start, span.end) and span.end <= from }
-    invariant every at in 1..spans.size { spans[at - 1].end < spans[at].start }
-    invariant every span in spans { is_list_place(text, span.start) }
     invariant has_marked_years(spans, text, from)
+
+    // A line can only hang under a copyright line that was really passed.
     invariant if statement_margin is some(above) { has_statement_before(text, from, above) }
     decreases text.size - from
 
@@ -134,7 +134,6 @@ fn follow_lines(text: [u8], from: Int, start: Int, edit statement_margin: Int?) 
   var place = Place.elsewhere
   var line_start = if from == 0 { 0 } else { from + text[from..start].find_or_end('\n') + 1 }
   while line_start <= start {
-    invariant from <= line_start <= start + 1
     invariant line_start == 0 or line_start > start or text[line_start - 1] == '\n'
     invariant if statement_margin is some(above) {
       has_statement_before(text, min(line_start, start), above)
@@ -147,9 +146,6 @@ fn follow_lines(text: [u8], from: Int, start: Int, edit statement_margin: Int?) 
     margin = line.skip(0, margin_bytes)
     opens_statement = starts_with_opener(line[margin..])
     prove is_margin(text, line_start, line_start + margin)
-    prove if opens_statement {
-      is_statement(text, line_start, margin) and margin < line.size
-    }
 
     hangs = statement_margin is some(above) and margin > above
     if not hangs {

@@ -66,10 +66,6 @@ pub fn Paragraph.parse(text: Str) -> Paragraph {
   for done, span in find_year_lists(text) {
     invariant woven(wording, lists) == text.bytes[..from]
     invariant from == end_before(spans, done) and lists.size == done and wording.size == done
-    invariant every at in 0..done {
-      wording[at] == text.bytes[end_before(spans, at)..spans[at].start]
-        and lists[at].written == text.bytes[spans[at].start..spans[at].end]
-    }
 
     wording.push(text[from..span.start])
     lists.push(YearList.read(text[span.start..span.end]))

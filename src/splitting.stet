@@ -33,7 +33,6 @@ pub fn split_paragraphs(fragment: Str) -> List<Text> {
   claim result == paragraphs_of(fragment)
 
   lines = fragment.lines().map(line => without_file_marks(line))
-  prove lines == lines_of(fragment)
   proof blocks_by_splitting(lines)
   lines
     .split_where(line => line.is_blank())

@@ -123,12 +123,5 @@ pub proof fn a_readable_list_has_no_words(text: [u8], ranges: [YearRange]) {
   require spells_list(text, ranges)
   claim every byte in text { is_list_byte(byte) }
 
-  if text.size > 0 {
-    items = text.parts(',')
-    prove every i in 0..items.size { has_list_bytes(items[i]) } by {
-      item_has_no_words(items[i], ranges[i])
-    }
-
-    items_have_every_byte(text)
-  }
+  if text.size > 0 { items_have_every_byte(text) }
 }

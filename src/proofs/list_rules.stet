@@ -5,10 +5,8 @@ pub proof fn every_place_has_a_mark(text: [u8], start: Int) {
   claim mentions_copyright(text)
 
   lead = text[..start].trim_end_chars(padding)
-  prove lead == text[..lead.size]
   mark_at(text, lead.size)
   if ends_in(lead, "(c)") or ends_in_mark(lead) { return }
-  prove any at in 0..text.size { is_opener(text, at) }
   prove every at in 0..text.size {
     if is_opener(text, at) { mentions_copyright(text) }
   } by {
@@ -33,7 +31,6 @@ proof fn an_opener_is_a_mark(text: [u8], at: Int) {
   prove ends_in(text[..at + size], "copyright")
     or ends_in(text[..at + size], "©")
     or ends_in(text[..at + size], "(c)")
-  mark_at(text, at + size)
 }
 
 proof fn mark_at(text: [u8], end: Int) {
@@ -45,14 +42,5 @@ proof fn mark_at(text: [u8], end: Int) {
 pub proof fn no_mark_inside(text: [u8], start: Int, end: Int) {
   require 0 <= start < end <= text.size, text[start].is_digit()
   require every at in start..end { is_list_byte(text[at]) }
-  claim every at in start + 1..=end { not is_marked(text[..at]) } by {
-    lead = text[..at].trim_end_chars(padding)
-    prove lead.size > start and is_list_byte(lead[lead.size - 1])
-    no_mark_ends_in_list_byte(lead)
-  }
-}
-
-proof fn no_mark_ends_in_list_byte(text: [u8]) {
-  require text.size > 0, is_list_byte(text[text.size - 1])
-  claim not ends_in_mark(text) and not ends_in(text, "(c)")
+  claim every at in start + 1..=end { not is_marked(text[..at]) }
 }

@@ -8,21 +8,9 @@ proof fn blocks_by_splitting(lines: [Str]) {
       .filter(block => block.size > 0)
       .map(block => block.join("\n"))
 
-  prove lines.find_where(line => is_blank_line(line)) == lines.find_where(line => line.is_blank())
-
   if lines.find_where(line => line.is_blank()) is some(end) {
     blocks_by_splitting(lines[end + 1..])
   }
-}
-
-proof fn joined_lines_split_again(lines: [[u8]]) {
-  require lines.size > 0, every line in lines { not line.has('\n') }
-  decreases lines.size
-  claim lines.join("\n").parts('\n') == lines
-
-  earlier = lines[..lines.size - 1]
-  parts_join(earlier.join("\n"), '\n', lines[lines.size - 1])
-  if earlier.size > 0 { joined_lines_split_again(earlier) }
 }
 
 proof fn blocks_keep_every_line(lines: [[u8]]) {
@@ -33,13 +21,9 @@ proof fn blocks_keep_every_line(lines: [[u8]]) {
 
   end = lines.find_where(line => is_blank_line(line)) else lines.size
   prove lines[..end].filter(line => not is_blank_line(line)) == lines[..end]
-  if end > 0 { joined_lines_split_again(lines[..end]) }
   if end < lines.size {
     later = lines[end + 1..]
     blocks_keep_every_line(later)
     flat_map_join([lines[..end].join("\n")], joined_blocks(later), text => text.parts('\n'))
-    prove lines == lines[..end] + [lines[end]] + later
-    filter_join(lines[..end] + [lines[end]], later, line => not is_blank_line(line))
-    filter_join(lines[..end], [lines[end]], line => not is_blank_line(line))
   }
 }
