@@ -2,8 +2,9 @@
 
 ## Open questions about the spec
 - **Which files are fragments?** The spec gives no layout. Every file in the bundle is one, apart from hidden ones, because a guess from its name could silently leave a notice out. A tool whose bundle also holds code can pick the files itself, and call `merge`.
-- **How separate is a paragraph with an unreadable year list?** It merges only with copies that have the same text and the same years throughout, since identical paragraphs "become one". It never gains a year from another paragraph.
+- **How separate is a paragraph with an unreadable year list?** It merges only with exact copies, since identical paragraphs "become one". It never gains a year from another paragraph. So two that differ only in how a readable list is spelled, as in `2002, 2001` and `2001-2002`, stay apart, though they then look the same in the notice.
 - **Are a holder's years combined across different paragraphs?** No. Each year list is combined with those at the same place in the paragraphs that merge with its own. Otherwise years under one license would be credited under another.
+- **Is every four-digit number after a clear mark a year?** Yes, since the spec sets no earliest year. So `Copyright 2015, 1600 Main Street` becomes `Copyright 1600, 2015 Main Street`. Requiring 1900 or later everywhere would stop that, but paragraphs about older works would no longer merge.
 
 ## Rules that must always hold
 1. A holder's merged years are exactly the years that the merged paragraphs gave that holder. None is added or lost.
@@ -18,8 +19,8 @@
 - Blank lines separate paragraphs. CRs at the end of a line and byte order marks at its start are dropped, and all other spacing has to match. The notice uses LF.
 - Paragraphs come in the order that they first appear, and a bundle's files are read in order of their paths.
 - A year list begins with four digits, in one of three places. A number anywhere else is ordinary text.
-  - After a mark: "Copyright" in any case, "Copr.", ©, "(c)" or "SPDX-FileCopyrightText:".
-  - After its holder, on a line that begins with "Copyright", © or "(C)", if it's the line's first number and ends the statement. It doesn't count after a word in lower case, a month, or a word such as "Act".
+  - After a mark: "Copyright" or "Copyrighted" in any case, "Copr.", ©, Ⓒ, `&copy;`, "(c)" or "SPDX-FileCopyrightText:".
+  - After its holder, on a line that begins with "Copyright", "COPYRIGHT", "Portions Copyright", © or "(C)", if it's the line's first number and ends the statement. It doesn't count after a word in lower case, a month, or a word such as "Act".
   - At the start of a line that's indented under such a line.
 - In the last two places, and after a bare "(c)", a list has to begin with 19 or 20. If it would be readable but has a year before 1900, as in `(c) 2015, 1000 copies`, it's all ordinary text.
 - A readable list has years from 1000 to 9999 and forward ranges, with commas between them. A range may use -, --, – or —, and spaces may surround a dash or a comma. A list that wraps over lines counts as one line, and is written on one.

@@ -47,14 +47,39 @@ A `Notice` has the whole `text`, and its `paragraphs`, each with its `text`, `co
 
 ## What's proved
 
-These hold for every call that returns:
+**Years**
 
 - Merging years adds none and loses none. The ranges ascend, never overlap or touch, and hold each run of consecutive years whole. No list of the same years is shorter.
 - Reading a formatted list gives back the same ranges. The reader accepts exactly the lists of four-digit years and forward ranges with commas between them, and returns the years that they spell.
-- Setting a paragraph's year lists apart loses and changes none of its text.
-- Once their lists are set apart, paragraphs merge exactly when the rest of their text matches. The exception is one with an unreadable list, which merges only with exact copies and keeps that list verbatim.
-- Each of those paragraphs goes into exactly one merged paragraph, which has the same text outside its lists, and exactly its sources' components. Each of its readable lists has exactly the years that its sources had at that place, as minimal ranges.
 
-The compiler also checks that no file is ever written.
+**From the fragments to the notice,** for every call of `merge`
 
-**Only tested:** finding the year lists in a paragraph, splitting fragments into paragraphs, reading the bundle (with disk faults, links and calls at the same time), passing those paragraphs to the merge, and the order and layout of the notice. Some indexes are checked at run time, where a failure would reach Rust as an error.
+- A fragment is split at its blank lines. No other line is lost, repeated or moved, and none is changed, apart from its line ending and any byte order marks at its start.
+- Every paragraph of every fragment goes into exactly one paragraph of the notice. That one lists exactly the components that it came from, each once.
+- Paragraphs merge exactly when their text matches outside the year lists that were found, and that text is never changed. The exception is one with an unreadable list, which merges only with exact copies, keeps that list verbatim and reports it in `unreadable_years`.
+- Each readable list has exactly the years that the fragments had at that place in that paragraph, as minimal ranges.
+- The notice's text is those paragraphs and nothing else, each under one line that lists its components.
+- No input makes the call panic or run forever. It can still run out of memory.
+
+**Which text may be rewritten**
+
+- Only a readable year list is, and it has no letters in it. A paragraph with no copyright mark and no "(c)" reaches the notice word for word.
+- A list begins with four digits, and never cuts a number or a character in two.
+- A list begins straight after a mark. If it begins with 19 or 20, it may instead follow a bare "(c)", be the first number on a copyright line, or start a line that's indented further than an earlier copyright line. No other number begins one.
+- Four digits straight after a mark, such as "Copyright" or ©, are always in a list. That doesn't cover a bare "(c)".
+
+**The bundle**
+
+- If `merge_bundle` returns, it has read every file that the folder's listing gave and that isn't hidden, and its notice is the `merge` of their text. So a file that can't be read never gives a partial notice.
+- The compiler checks that no file is ever written.
+
+## What's only tested
+
+- Which numbers after a bare "(c)", or on or under a copyright line, do begin a list, and where a list ends. These rules are guesses about prose, and the proofs can't say that a number really is a year.
+- That a merged paragraph, read again as a fragment, has the same wording, lists and years.
+- The order of paragraphs and of components, and which names are quoted.
+- Listing the bundle, naming a component by its folder, and refusing a pipe or a link that leaves the bundle. The tests include disk faults and calls at the same time.
+
+`merge` is also compared with a plain model, on drawn fragments with several paragraphs, several holders and unreadable lists.
+
+**Checked at run time:** that each `YearRange` from Rust runs forward, between the years 1000 and 9999. If one doesn't, the call returns an error.
