@@ -44,7 +44,7 @@ pub fn read_fragments(folder: Path) -> List<Fragment> {
 
 fn is_fragment(entry: io.WalkEntry) -> Bool {
   // Only a hidden file is left out, since any other guess from a name could lose a notice.
-  claim if entry.stat.kind is not :folder and not has_leading_dot(entry.name) { result }
+  claim result == (entry.stat.kind is not :folder and not has_leading_dot(entry.name))
 
   not is_hidden(entry.name) and entry.stat.kind is not :folder
 }
