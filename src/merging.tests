@@ -44,3 +44,14 @@ test "beside an unreadable list, the same years in another spelling don't make a
   expect merged(["© 2015-now Ann\n© 2002, 2001 Bob", "© 2015-now Ann\n© 2001-2002 Bob"])
     == ["a: © 2015-now Ann\n© 2001-2002 Bob", "b: © 2015-now Ann\n© 2001-2002 Bob"]
 }
+
+test "a range that can't be read isn't merged by its first year" {
+  rest = each(" − 2020", " -\u{a0}2020", " bis 2020", " - March 2020", "\nto present", " - YYYY")
+  expect merged(["© 2010{rest} Acme", "© 2015{rest} Acme"])
+    == ["a: © 2010{rest} Acme", "b: © 2015{rest} Acme"]
+}
+
+test "a range that wraps isn't merged by its last year" {
+  lead = "© 2001 Ann, 2010-\n  "
+  expect merged(["{lead}2015 Bob", "{lead}2020 Bob"]) == ["a: {lead}2015 Bob", "b: {lead}2020 Bob"]
+}
