@@ -1,0 +1,79 @@
+// The proofs start from the lists that were found. These tests start from what a fragment means,
+// and check that text which is easy to misread never changes its meaning in the notice.
+
+import unicode
+import /notice_merger { merge }
+import /src/bundle { Fragment }
+
+fn merged(texts: [Text]) -> List<Text> {
+  fragments = texts.map(text => Fragment { component: "a", text })
+  merge(fragments).paragraphs.map(paragraph => paragraph.text)
+}
+
+// Each @ is a place where years may stand.
+const places: List<Text> = [
+  "Copyright (c) @ Acme",
+  "(c) @ Acme",
+  "Copyright Acme @.",
+  "Copyright Acme and others @.",
+  "Copyright 2001 Ann\n  @ Bob",
+  " * Copyright 2001 Ann, @ Bob",
+]
+
+fn placed(place: Str, years: Str) -> Text { place.replace("@", years) }
+
+// ## Ranges
+
+// Two ranges that share an end either become the longer one, or are both kept as they are.
+fn expect_whole_ranges(place: Str, link: Str) {
+  longer = placed(place, "2010{link}2020")
+  for other in [placed(place, "2015{link}2020"), placed(place, "2010{link}2017")] {
+    texts = merged([longer, other])
+    expect texts == [longer, other] or texts == [placed(place, "2010-2020")]
+  }
+}
+
+fn expect_kept_apart(place: Str, rest: Str) {
+  texts: List<Text> = [placed(place, "2010{rest}"), placed(place, "2015{rest}")]
+  expect merged(texts) == texts
+}
+
+// A comma lists two years, and a mark begins a new statement. Any other sign may mean "to".
+fn may_link_years(char: Char) -> Bool {
+  not (unicode.is_letter(char) or char.is_digit() or char.is_space() or char is ',' | '©' | 'Ⓒ')
+}
+
+test "whatever sign links two years, the range stays whole" (sign: Char) {
+  if not may_link_years(sign) { return }
+  link = each("{sign}", " {sign} ", " {sign}", " -{sign}", "\u{a0}{sign} ", " {sign}\n  ")
+  place = each("Copyright @ Acme", "(c) @ Acme", "Copyright Acme @.")
+  expect_whole_ranges(place, link)
+  expect_kept_apart(place, "{link}present")
+}
+
+test "a range stays whole, in any place and however it's spaced or wrapped" {
+  spaces: List<Text> = [" ", " \u{a0}", "\n  ", "\n *   "]
+  links = "- -- – — ‐ ‑ ‒ ― − ~ ～ 〜 to through until".words().list()
+  for place in places {
+    for link in links {
+      for before in spaces {
+        for after in spaces {
+          expect_whole_ranges(place, "{before}{link}{after}")
+          expect_kept_apart(place, "{before}{link}{after}present")
+        }
+      }
+    }
+  }
+}
+
+test "whatever short phrase links two years on a line, the range stays whole" (picks: [u8; 3]) {
+  letters = "abdeghilmnostuyzàé至".char_list()
+  word = picks.map(byte => "{letters[Int(byte) % letters.size]}").join("")
+  link = each(" {word} ", " {word} {word} ", " - X{word} ", " – X{word}. ")
+  expect_whole_ranges(places[each(0..places.size)], link)
+}
+
+test "a range that's left open isn't merged as a single year" {
+  rest = each(" - YYYY", " - $\{YEAR}", " - Present-day", "\n- Present", " ff.", " and following")
+  expect_kept_apart(places[each(0..places.size)], rest)
+}
