@@ -5,6 +5,7 @@
 // But it runs on through anything that might belong to it, so that "2015 to present" is one
 // unreadable list, and not the year 2015 and a holder.
 
+import unicode
 import ./list_rules {
   begins_year, ends_in_mark, has_statement_before, is_hanging, is_labeled, is_list_place, is_margin,
   is_marked, is_on_statement, is_opener, is_statement, is_whole, is_word_end, no_mark_inside,
@@ -92,8 +93,15 @@ fn may_begin_list(text: [u8], start: Int, place: Place) -> Bool {
   claim if result { is_labeled(text[..start]) or place is not :elsewhere }
 
   text[..start].trim_end_chars(after_mark).ends_with_no_case_ascii("(c)")
-    or place is :hanging
+    or (place is :hanging and not leaves_range_open(text[..start]))
     or (place is :after_holder and ends_statement(text, start))
+}
+
+// The year that follows "2010 -" or "2010 to" on the next line is only the end of a range.
+fn leaves_range_open(before: [u8]) -> Bool {
+  above = before.trim_end_chars(margin_bytes).trim_end()
+  word = above[above.trim_end_chars(letters).size..]
+  dashes.any(dash => above.ends_with(dash)) or is_period_word(word)
 }
 
 // Sorting "(c) 2015, 1000 copies" would put a number first that can't begin a list there.
@@ -212,15 +220,19 @@ fn has_recent_year(number: [u8]) -> Bool {
 
 // ## Where a list ends
 
-const punctuation = ascii_set_where(byte => not byte.is_letter() and not byte.is_digit())
+const letters = ascii_set_where(byte => byte.is_letter())
 const word_stops = ascii_set(" \t\n,;:()<>[]\"'")
-const long_dashes: List<Text> = ["–", "—"]
+const dashes: List<Text> = ["-", "‐", "‑", "‒", "–", "—", "―", "−", "~", "〜", "～"]
 
 // These can't be read as years, but they change what the years before them mean.
 const period_words: List<Text> = [
   "to", "through", "thru", "till", "until", "present", "now", "today", "date", "current", "later",
-  "onward", "onwards", "ongoing", "beyond",
+  "onward", "onwards", "ongoing", "beyond", "following", "forward", "ff", "year", "yyyy",
 ]
+
+fn is_period_word(word: [u8]) -> Bool {
+  period_words.any(period_word => word.equals_no_case_ascii(period_word))
+}
 
 fn list_end(text: [u8], start: Int) -> Int {
   proved require begins_year(text, start)
@@ -238,28 +250,56 @@ fn list_end(text: [u8], start: Int) -> Int {
 
     if continues_list(text[from..next], word) {
       end = after
-    } else if not (word.equals_no_case_ascii("and") or word.equals_no_case_ascii("or")) {
-      return end
+      from = end
+    } else if word.equals_no_case_ascii("and") or word.equals_no_case_ascii("or") {
+      from = after
+    } else {
+      year = linked_year(text, from) else return end
+      end = word_end(text, year)
+      from = end
     }
-
-    from = after
   }
 }
 
 fn continues_list(gap: [u8], word: [u8]) -> Bool {
   if has_year(word) { return true }
 
-  // The end of a sentence ends the list, and so does the end of a line with nothing left hanging.
+  // The end of a sentence ends the list.
+  if gap.starts_with(".") { return false }
+
+  // These can't begin a sentence, so they belong to the list even on the next line.
+  is_lower = word[0] is 'a'..='z'
+  if is_lower and is_period_word(word) { return true }
+  if has_dash(gap) and is_period_word(word[..word.skip(0, letters)]) { return true }
+
+  // Otherwise the end of a line ends the list, unless something is left hanging.
   (on_line, next_line) = gap.cut('\n')
-  has_dash = on_line.has('-') or long_dashes.any(dash => on_line.contains(dash))
-  if gap.starts_with(".") or (next_line is not none and not has_dash and not on_line.has(',')) {
-    return false
-  }
+  if next_line is not none and not has_dash(on_line) and not on_line.has(',') { return false }
 
   // "98" may be a year, while "3Com" is a holder. After a dash, a holder starts with a capital.
   (word[0].is_digit() and not word.any(byte => byte.is_letter()))
-    or period_words.any(period_word => word.equals_no_case_ascii(period_word))
-    or (has_dash and word[0] is 'a'..='z')
+    or is_period_word(word)
+    or (has_dash(on_line) and is_lower)
+}
+
+fn has_dash(gap: [u8]) -> Bool { dashes.any(dash => gap.contains(dash)) }
+
+const link_stops = ascii_set("0123456789\n,;:()<>[]")
+
+// Returns where the next year on the line begins, if only a word or two link it to the list, as in
+// "2015 bis 2020" or "2015 - March 2020". A name, as in "2015 Studio 2000", isn't such a link.
+fn linked_year(text: [u8], from: Int) -> Int? {
+  proved require 0 <= from <= text.size
+  claim if result is some(year) { from <= year and begins_year(text, year) }
+
+  year = from + text[from..].find_in_or_end(link_stops)
+  link = text[from..year]
+  if not has_year(text[year..]) or not link.ends_with(" ") or follows_mark(link) { return none }
+
+  is_link = link.words().count() <= 2
+    and (dashes.any(dash => link.trim_start().starts_with(dash))
+      or not link.any(byte => byte is 'A'..='Z'))
+  if is_link { year } else { none }
 }
 
 // A word keeps what's attached to it, as in "2015-" or "2015+", apart from a full stop.
@@ -272,14 +312,15 @@ fn word_end(text: [u8], start: Int) -> Int {
   if text[start..end].ends_with(".") { end - 1 } else { end }
 }
 
-// Skips the spaces, punctuation and dashes between two words.
+// Skips the spaces and signs between two words, in any script. A mark is a word of its own.
 fn gap_end(text: [u8], start: Int) -> Int {
   proved require 0 <= start <= text.size
   claim start <= result <= text.size
 
-  var end = text.skip(start, punctuation)
-  while long_dashes.first_where(dash => text[end..].starts_with(dash)) is some(dash) {
-    end = text.skip(end + dash.size, punctuation)
+  var end = start
+  while text.decode_char(end) is some((char, size)) {
+    if unicode.is_letter(char) or char.is_digit() or char is '©' | 'Ⓒ' { break }
+    end += size
   }
 
   end

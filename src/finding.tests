@@ -25,6 +25,11 @@ test "each mark has its own list" {
   expect lists_in("(c) 2015 Ann, (c) 2016 Bob\nCopyright 1899 Cy") == ["2015", "2016", "1899"]
 }
 
+test "a list doesn't run on into the next mark's" {
+  between = each(" © ", " – Ⓒ ", " tony © ", " tony (c) ", " copyright ")
+  expect lists_in("© 2015{between}2016 Bob") == ["2015", "2016"]
+}
+
 test "other numbers aren't copyright years" {
   text = each(
     "Apache License, Version 2.0, January 2004",
@@ -63,6 +68,14 @@ test "a list stops at its holder" {
     "[Acme]",
     "(Acme)",
     "\tAcme",
+    "\nTo the extent possible",
+    " To-Do Inc",
+    " tony2000",
+    " tony, 2016 Bob",
+    " tony\n2016 Bob",
+    " the class of 2000",
+    " Jean-Luc 2016",
+    " “the Acme authors”",
   )
   expect lists_in("Copyright 2015, 2017{holder}") == ["2015, 2017"]
 }
@@ -102,7 +115,7 @@ test "a list takes in everything that may belong to it" {
 test "a word for a period of time belongs to the list, in any case" {
   words = """
     to through thru till until present now today date current later onward onwards ongoing beyond
-    ONWARDS
+    following forward ff year yyyy ONWARDS
     """
   for word in words.words() {
     expect lists_in("Copyright 2015 {word} Acme") == ["2015 {word}"]
