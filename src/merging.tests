@@ -55,3 +55,8 @@ test "a range that wraps isn't merged by its last year" {
   lead = "© 2001 Ann, 2010-\n  "
   expect merged(["{lead}2015 Bob", "{lead}2020 Bob"]) == ["a: {lead}2015 Bob", "b: {lead}2020 Bob"]
 }
+
+test "a bullet or a comment's dashes on the next line don't make a range" {
+  text = each("-- Copyright 2010\n-- 2015 Bob", "Copyright 2010\n- 2015: relicensed")
+  expect merged([text]) == ["a: {text}"]
+}
