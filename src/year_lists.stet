@@ -32,7 +32,8 @@ export fn format_years(ranges: [YearRange]) -> Text {
   text
 }
 
-// An item is one year, or two with a dash between them.
+// An item is one year, or two with a dash between them. The dash is on the first year's line, since
+// one that begins a line may be a bullet or a comment.
 pub spec fn spells(item: [u8], range: YearRange) -> Bool {
   if item.size <= 4 {
     return item == decimal(range.first) and range.last == range.first
@@ -41,7 +42,14 @@ pub spec fn spells(item: [u8], range: YearRange) -> Bool {
   item.size > 8
     and item[..4] == decimal(range.first)
     and is_dash_spelling(item[4..item.size - 4].trim())
+    and not ends_line(item[4..])
     and item[item.size - 4..] == decimal(range.last)
+}
+
+spec fn ends_line(rest: [u8]) -> Bool {
+  any end in 0..rest.size {
+    rest[end] is '\n' | '\r' | 0x0c and every at in 0..end { rest[at] is ' ' | '\t' }
+  }
 }
 
 spec fn is_dash_spelling(text: [u8]) -> Bool {
