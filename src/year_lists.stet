@@ -85,6 +85,8 @@ export fn read_years(text: Str) -> List<YearRange>? {
   ranges
 }
 
+const line_spaces = ascii_set(" \t")
+
 fn read_range(item: [u8]) -> YearRange? {
   claim if result is some(range) { spells(item, range) }
   claim every range: YearRange {
@@ -97,6 +99,7 @@ fn read_range(item: [u8]) -> YearRange? {
   }
 
   if item.size <= 8 or not is_dash(item[4..item.size - 4].trim()) { return none }
+  if item[item.skip(4, line_spaces)].is_space() { return none }
   first = try read_year(item[..4])
   last = try read_year(item[item.size - 4..])
   if first <= last { YearRange { first, last } } else { none }

@@ -7,7 +7,7 @@ test "a single year is written once, and a range with a hyphen" {
 }
 
 test "a list is read as it's written, whatever its dashes and spacing" {
-  dash = each("-", " - ", "--", "–", " — ")
+  dash = each("-", " - ", "--", "–", " — ", " -\n  ")
   comma = each(",", ", ", " ,\t", ",\n   ")
   expect read_years("2020{comma}2015{dash}2018") == [range(2020, 2020), range(2015, 2018)]
 }
@@ -25,6 +25,8 @@ test "a list is unreadable if any part of it is" {
     "0999",
     "+201",
     "2015 2016",
+    "2015\n- 2016",
+    "2015 \r-- 2016",
     "2015/2016",
     "2015-2016-2017",
     "2015-01-02",
