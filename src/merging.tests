@@ -60,3 +60,8 @@ test "a bullet or a comment's dashes on the next line don't make a range" {
   text = each("-- Copyright 2010\n-- 2015 Bob", "Copyright 2010\n- 2015: relicensed")
   expect merged([text]) == ["a: {text}"]
 }
+
+test "a street's number after the years stays with its street" {
+  text = each("Copyright 2015, 1600 Main Street", "Copyright 2015 - 5000 Forbes Avenue")
+  expect merged([text]) == ["a: {text}"]
+}
