@@ -77,3 +77,24 @@ test "a range that's left open isn't merged as a single year" {
   rest = each(" - YYYY", " - $\{YEAR}", " - Present-day", "\n- Present", " ff.", " and following")
   expect_kept_apart(places[each(0..places.size)], rest)
 }
+
+// ## Numbers that aren't years
+
+type RecentYear = Int where 1950 <= it <= 2050
+type HouseNumber = Int where 1000 <= it <= 9999
+
+// A number within a century of the year can't be told from another year.
+test "a number far from the years stays in its address" (year: RecentYear, number: HouseNumber) {
+  if (number - year).abs() <= 101 { return }
+  lead = each("Copyright ", "(c) ", "Copyright Ann\n  ")
+  address = each(", ", ",", ",\n  ", " - ", " – ") + "{number} Main Street"
+  texts: List<Text> = ["{lead}{year}{address}", "{lead}{year + 1}{address}"]
+  expect merged(texts[..1]) == texts[..1]
+  expect merged(texts) == texts or merged(texts) == ["{lead}{year}-{year + 1}{address}"]
+}
+
+test "years that are centuries apart still merge, and merge again" {
+  once = merged(["© 1851, 1850 Acme", "© 2015 Acme"])
+  expect once == ["© 1850-1851, 2015 Acme"]
+  expect merged(once + ["© 1852 Acme"]) == ["© 1850-1852, 2015 Acme"]
+}
