@@ -4,7 +4,7 @@
 - **Which files are fragments?** The spec gives no layout. Every file in the bundle is one, apart from hidden ones, because a guess from its name could silently leave a notice out. A tool whose bundle also holds code can pick the files itself, and call `merge`.
 - **How separate is a paragraph with an unreadable year list?** It merges only with exact copies, since identical paragraphs "become one". It never gains a year from another paragraph. So two that differ only in how a readable list is spelled, as in `2002, 2001` and `2001-2002`, stay apart, though they then look the same in the notice.
 - **Are a holder's years combined across different paragraphs?** No. Each year list is combined with those at the same place in the paragraphs that merge with its own. Otherwise years under one license would be credited under another.
-- **Is every four-digit number after a clear mark a year?** Yes, since the spec sets no earliest year. So `Copyright 2015, 1600 Main Street` becomes `Copyright 1600, 2015 Main Street`. Requiring 1900 or later everywhere would stop that, but paragraphs about older works would no longer merge.
+- **Is every four-digit number in a year's place a year?** Yes, unless it's over a century from the rest of its list. So `Copyright 2015, 2000 Main Street` becomes `Copyright 2000, 2015 Main Street`, as an unsorted list has to. Keeping every unsorted list verbatim would stop that, but those paragraphs would no longer merge.
 
 ## Rules that must always hold
 1. A holder's merged years are exactly the years that the merged paragraphs gave that holder. None is added or lost.
@@ -25,6 +25,7 @@
 - In the last two places, and after a bare "(c)", a list has to begin with 19 or 20. If it would be readable but has a year before 1900, as in `(c) 2015, 1000 copies`, it's all ordinary text.
 - A readable list has years from 1000 to 9999 and forward ranges, with commas between them. A range may use -, --, – or —, and spaces may surround a dash or a comma. A list that wraps over lines counts as one line, and is written on one. But a dash that begins a line may be a bullet or a comment, so it makes the list unreadable.
 - Any other list is unreadable, such as `2015-present`, `2015-`, `1997-98`, `2018-2015`, `2015 to 2018` or `2015 2016`. The readable lists in its paragraph are still made minimal.
+- A list that spans over a century is also unreadable, as in `2015, 1600 Main Street`, unless it's in order and has the notice's own dashes and spacing.
 - A list takes in the next year if only signs come between them, in any script, or on the same line one or two words with no capital, or a dash and a word. So `2015 − 2020` with a minus sign, `2015 bis 2020` and `2015 - March 2020` are unreadable.
 - Two consecutive years are a range, as in `2015-2016`.
 - A link to a file in the bundle is followed. Any other link, a pipe or a device fails the call.

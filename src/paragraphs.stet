@@ -3,23 +3,48 @@
 import ./finding { Span, find_year_lists }
 import ./list_rules { every_place_has_a_mark, mentions_copyright }
 import ./year_lists { format_years, list_text, list_text_spells, read_years, spells_list }
-import ./years { YearRange }
+import ./years { YearRange, is_minimal }
 
 // A year list as it's written, and its ranges if it can be read.
 pub type YearList { pub readonly written: Text, pub readonly ranges: List<YearRange>? }
   claim if @ranges is some(ranges) {
-    spells_list(@written, ranges)
+    spells_list(@written, ranges) and not is_doubtful(@written, ranges)
   } else {
-    every ranges: List<YearRange> { not spells_list(@written, ranges) }
+    every ranges: List<YearRange> {
+      if spells_list(@written, ranges) { is_doubtful(@written, ranges) }
+    }
   }
+
+// A number that's over a century from another may not be a year, as in "2015, 1600 Main Street".
+// Such a list is read only if it's in order, and is spelled as the notice would spell it.
+spec fn is_doubtful(written: [u8], ranges: [YearRange]) -> Bool {
+  (any early in ranges {
+    any late in ranges { late.last - early.first > 100 }
+  })
+    and (written != list_text(ranges)
+      or any at in 1..ranges.size { ranges[at].first < ranges[at - 1].first })
+}
 
 pub fn YearList.read(written: Str) -> YearList {
   claim result.written == written
 
-  YearList { written, ranges: read_years(written) }
+  if read_years(written) is some(ranges) and is_clearly_years(written, ranges) {
+    YearList { written, ranges }
+  } else {
+    YearList { written, ranges: none }
+  }
+}
+
+fn is_clearly_years(written: Str, ranges: [YearRange]) -> Bool {
+  claim result == not is_doubtful(written, ranges)
+
+  earliest = ranges.min_by(range => range.first) else return true
+  ranges.all(range => range.last - earliest.first <= 100)
+    or (written == format_years(ranges) and ranges.map(range => range.first).is_sorted())
 }
 
 pub fn YearList.of(take ranges: List<YearRange>) -> YearList {
+  proved require is_minimal(ranges)
   claim result.ranges == old ranges and result.written == list_text(old ranges)
 
   proof list_text_spells(ranges)

@@ -11,3 +11,9 @@ test "any text around a list is put back as it was" (before: Text, after: Text) 
   text = "{before} Copyright 2015{after}"
   expect Paragraph.parse(text).text() == text
 }
+
+test "a list of over a century is read only if it's in order and plainly spelled" {
+  plain = each("2015, 1915", "1915 - 2015", "1914-2015", "1850, 1851, 2015")
+  expect YearList.read(plain).ranges is not none
+  expect YearList.read(each("2015, 1914", "1914 - 2015", "1914,\n2015")).ranges is none
+}
