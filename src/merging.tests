@@ -65,3 +65,8 @@ test "a street's number after the years stays with its street" {
   text = each("Copyright 2015, 1600 Main Street", "Copyright 2015 - 5000 Forbes Avenue")
   expect merged([text]) == ["a: {text}"]
 }
+
+test "a CR or a form feed after the years is kept" {
+  rest = each("\r\r  Terms", "\u{c} Terms")
+  expect merged(["© 2015{rest}", "© 2016{rest}"]) == ["ab: © 2015-2016{rest}"]
+}
