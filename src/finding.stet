@@ -237,10 +237,12 @@ fn is_period_word(word: [u8]) -> Bool {
 fn list_end(text: [u8], start: Int) -> Int {
   proved require begins_year(text, start)
   claim start + 4 <= result <= text.size and is_word_end(text, result)
+  claim not text[result - 1].is_space()
 
   var end = word_end(text, start), from = end
   loop {
     invariant start + 4 <= end <= from <= text.size and is_word_end(text, end)
+    invariant not text[end - 1].is_space()
     decreases text.size - from
 
     next = gap_end(text, from)
@@ -307,6 +309,7 @@ fn word_end(text: [u8], start: Int) -> Int {
   proved require 0 <= start <= text.size
   claim start <= result <= text.size and is_word_end(text, result)
   claim if begins_year(text, start) { result >= start + 4 }
+  claim every at in start..result { not text[at].is_space() }
 
   end = start + text[start..].find_in_or_end(word_stops)
   if text[start..end].ends_with(".") { end - 1 } else { end }

@@ -8,11 +8,13 @@ import ./year_lists { is_list_byte }
 part proofs/list_rules
 
 // The text from `start` to `end` begins with four digits, and cuts no number, word or character.
+// It takes in none of the spacing after it, which would be lost when the list is rewritten.
 pub spec fn is_whole(text: [u8], start: Int, end: Int) -> Bool {
   start + 4 <= end <= text.size
     and begins_year(text, start)
     and (start == 0 or not text[start - 1].is_digit())
     and is_word_end(text, end)
+    and not text[end - 1].is_space()
 }
 
 pub spec fn begins_year(text: [u8], start: Int) -> Bool {
