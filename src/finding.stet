@@ -221,7 +221,7 @@ fn has_recent_year(number: [u8]) -> Bool {
 // ## Where a list ends
 
 const letters = ascii_set_where(byte => byte.is_letter())
-const word_stops = ascii_set(" \t\n,;:()<>[]\"'")
+const word_stops = ascii_set(" \t\n\r\u{c},;:()<>[]\"'")
 const dashes: List<Text> = ["-", "‐", "‑", "‒", "–", "—", "―", "−", "~", "〜", "～"]
 
 // These can't be read as years, but they change what the years before them mean.
