@@ -70,3 +70,9 @@ test "a CR or a form feed after the years is kept" {
   rest = each("\r\r  Terms", "\u{c} Terms")
   expect merged(["© 2015{rest}", "© 2016{rest}"]) == ["ab: © 2015-2016{rest}"]
 }
+
+test "a date or a starting year after the holder isn't merged" {
+  text = each("© Acme, Feb. @", "© Acme (March @)", "© Acme (since @)", "© Acme Since @")
+  (early, late) = (text.replace("@", "2010"), text.replace("@", "2015"))
+  expect merged([early, late]) == ["a: {early}", "b: {late}"]
+}
