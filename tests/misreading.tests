@@ -98,3 +98,18 @@ test "years that are centuries apart still merge, and merge again" {
   expect once == ["© 1850-1851, 2015 Acme"]
   expect merged(once + ["© 1852 Acme"]) == ["© 1850-1852, 2015 Acme"]
 }
+
+test "a year that belongs to a date or a period isn't its holder's, however that's written" {
+  months = """
+    January February March April May June July August September October November December
+    """
+  periods = "Sept Since From Before After To Through Until".words().list()
+  words = months.words().list() + months.words().map(month => month[..3]) + periods
+  (open, close) = each(("", ""), ("(", ")"), ("[", ""))
+  stop = each("", ".", ",")
+  for word in words {
+    for spelling in [copy word, word.upper_ascii(), word.lower_ascii()] {
+      expect_kept_apart("Copyright Acme {open}{spelling}{stop} @{close}", "")
+    }
+  }
+}
