@@ -180,18 +180,22 @@ fn starts_with_opener(text: [u8]) -> Bool {
   statement_openers.any(opener => text.starts_with(opener))
 }
 
-// A year after one of these belongs to a law, an address or a date.
+// A year after one of these belongs to a law, an address, a date or a period.
 const not_holders = """
   Act Treaty Convention Directive Regulations Law Box Suite Version
   January February March April May June July August September October November December
+  Jan Feb Mar Apr Jun Jul Aug Sep Sept Oct Nov Dec
+  Since From Before After To Through Until
   """
 
-// A word in lower case is prose, as in "Copyright Treaty of 1996".
+// A word in lower case is prose, as in "Copyright Treaty of 1996". But "<ann@example.org>" isn't.
 fn ends_with_holder(lead: [u8]) -> Bool {
   word = lead.trim_end_chars(after_mark).words().last() else return false
+  bare = word.trim_start_chars(after_mark).trim_end_chars(".")
+  is_prose = word[0] is 'a'..='z' or bare.all(byte => byte is 'a'..='z')
   after_mark.has(lead[lead.size - 1])
-    and word[0] is not 'a'..='z'
-    and not not_holders.words().any(other => word.equals_no_case_ascii(other))
+    and not is_prose
+    and not not_holders.words().any(other => bare.equals_no_case_ascii(other))
 }
 
 // A number with more after it is part of the holder's name, as in "Copyright Studio 2000 Ltd".
