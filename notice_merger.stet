@@ -33,7 +33,9 @@ pub data Notice {
 export fn merge_bundle(folder: Str) waits -> Notice fails io.Error {
   claim never uses files except [files.read]
   claim if succeeds {
-    any read_fragments(_) returned fragments { result == merge(fragments) }
+    any read_fragments(path) returned fragments {
+      path == system.any_path(folder) and result == merge(fragments)
+    }
   }
 
   merge(read_fragments(system.any_path(folder)))
