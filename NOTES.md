@@ -2,9 +2,12 @@
 
 ## Open questions about the spec
 - **Which files are fragments?** The spec gives no layout. Every file in the bundle is one, apart from hidden ones, because a guess from its name could silently leave a notice out. A tool whose bundle also holds code can pick the files itself, and call `merge`.
+- **Can a hidden folder be a component?** No, so `.NET Runtime/LICENSE` is left out with no warning. Skipping only known names such as `.git` would keep it, but could put a file such as `.env` in a public notice.
 - **How separate is a paragraph with an unreadable year list?** It merges only with exact copies, since identical paragraphs "become one". It never gains a year from another paragraph. So two that differ only in how a readable list is spelled, as in `2002, 2001` and `2001-2002`, stay apart, though they then look the same in the notice.
 - **Are a holder's years combined across different paragraphs?** No. Each year list is combined with those at the same place in the paragraphs that merge with its own. Otherwise years under one license would be credited under another.
-- **Is every four-digit number in a year's place a year?** Yes, unless it's over a century from the rest of its list. So `Copyright 2015, 2000 Main Street` becomes `Copyright 2000, 2015 Main Street`, as an unsorted list has to. Keeping every unsorted list verbatim would stop that, but those paragraphs would no longer merge.
+- **Is every four-digit number in a year's place a year?** Yes, unless it's over a century from the rest of its list. So `Copyright 2015, 2000 Main Street` is sorted, and paragraphs merge that differ only in the number in `(c) 2000 copies`, `512(c) (2012)` or `Copyright Acme, Sydney NSW 2000`. Keeping unsorted lists verbatim and requiring a clear mark would stop that, but many real notices would no longer merge.
+- **Is `2015 - Acme` an open range?** No, a sign that stands alone after the years only sets the holder off, so with `2010 - Acme` it becomes `2010, 2015 - Acme`. The same goes for `2015 ~ Acme`, and for wording that isn't known, such as `2015 et seq.` Calling these unreadable would keep them apart, with a warning.
+- **Should years be found in more places?** A list that isn't found is ordinary text, so its paragraph merges only if that text matches, and nothing is reported. That's so for Bob's years in `© 2001 Ann, 2015-present Bob`, for `(c) IBM Corp. 2012`, and where a no-break space follows the mark. Looking in more places would merge more, and take more other numbers for years.
 
 ## Rules that must always hold
 1. A holder's merged years are exactly the years that the merged paragraphs gave that holder. None is added or lost.
@@ -28,6 +31,7 @@
 - A list that spans over a century is also unreadable, as in `2015, 1600 Main Street`, unless it's in order and has the notice's own dashes and spacing.
 - A list takes in the next year if only signs come between them, in any script, or on the same line one or two words with no capital, or a dash and a word. So `2015 − 2020` with a minus sign, `2015 bis 2020` and `2015 - March 2020` are unreadable.
 - Two consecutive years are a range, as in `2015-2016`.
-- A link to a file in the bundle is followed. Any other link, a pipe or a device fails the call.
+- A link to a file in the bundle is followed, unless it climbs out by `..` on the way. Any other link, a pipe or a device fails the call.
 - A blank fragment adds nothing, and a bundle with no text gives an empty notice.
+- In a component's name, each byte that isn't UTF-8 becomes a private-use character.
 - In the notice's text, a component's name is quoted as in JSON if it's blank, or has a comma, a quote or a control character.

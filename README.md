@@ -50,13 +50,14 @@ A `Notice` has the whole `text`, and its `paragraphs`, each with its `text`, `co
 **Years**
 
 - Merging years adds none and loses none. The ranges ascend, never overlap or touch, and hold each run of consecutive years whole. No list of the same years is shorter.
-- Reading a formatted list gives back the same ranges. The reader accepts exactly the lists of four-digit years and forward ranges with commas between them, and returns the years that they spell.
+- Reading a formatted list gives back the same ranges. The reader accepts exactly the lists of four-digit years and forward ranges with commas between them, and returns the years that they spell. A range's dash has to be on its first year's line.
 
 **From the fragments to the notice,** for every call of `merge`
 
 - A fragment is split at its blank lines. No other line is lost, repeated or moved, and none is changed, apart from its line ending and any byte order marks at its start.
 - Every paragraph of every fragment goes into exactly one paragraph of the notice. That one lists exactly the components that it came from, each once.
 - Paragraphs merge exactly when their text matches outside the year lists that were found, and that text is never changed. The exception is one with an unreadable list, which merges only with exact copies, keeps that list verbatim and reports it in `unreadable_years`.
+- A list that was found is unreadable only if the reader refuses it, or if it spans over a century and is out of order or not spelled as the notice would spell it.
 - Each readable list has exactly the years that the fragments had at that place in that paragraph, as minimal ranges.
 - The notice's text is those paragraphs and nothing else, each under one line that lists its components.
 - No input makes the call panic or run forever. It can still run out of memory.
@@ -64,7 +65,7 @@ A `Notice` has the whole `text`, and its `paragraphs`, each with its `text`, `co
 **Which text may be rewritten**
 
 - Only a readable year list is, and it has no letters in it. A paragraph with no copyright mark and no "(c)" reaches the notice word for word.
-- A list begins with four digits, and never cuts a number or a character in two.
+- A list begins with four digits, never cuts a number or a character in two, and takes in no ASCII spacing after it.
 - A list begins straight after a mark. If it begins with 19 or 20, it may instead follow a bare "(c)", be the first number on a copyright line, or start a line that's indented further than an earlier copyright line. No other number begins one.
 - Four digits straight after a mark, such as "Copyright" or ©, are always in a list. That doesn't cover a bare "(c)".
 
@@ -75,11 +76,11 @@ A `Notice` has the whole `text`, and its `paragraphs`, each with its `text`, `co
 
 ## What's only tested
 
-- Which numbers after a bare "(c)", or on or under a copyright line, do begin a list, and where a list ends. These rules are guesses about prose, and the proofs can't say that a number really is a year.
+- Which numbers after a bare "(c)", or on or under a copyright line, do begin a list, and where a list ends. These rules are guesses about prose. The proofs can't say that a number really is a year, or that a list is the whole of a range, so a wrong guess can still change a holder's years or an address. NOTES.md lists the known cases.
 - That a merged paragraph, read again as a fragment, has the same wording, lists and years.
 - The order of paragraphs and of components, and which names are quoted.
 - Listing the bundle, naming a component by its folder, and refusing a pipe or a link that leaves the bundle. The tests include disk faults and calls at the same time.
 
-`merge` is also compared with a plain model, on drawn fragments with several paragraphs, several holders and unreadable lists.
+`merge` is also compared with a plain model, on drawn fragments with several paragraphs, several holders and unreadable lists. Other tests draw ranges with any sign or short phrase between their years, and addresses after the years, and check that none changes its meaning.
 
 **Checked at run time:** that each `YearRange` from Rust runs forward, between the years 1000 and 9999. If one doesn't, the call returns an error.
