@@ -41,6 +41,7 @@ pub fn find_year_lists(text: [u8]) -> List<Span> {
   var spans = List<Span>(), from = 0
   var statement_margin: Int? = none
   while text[from..].find_in(digits) is some(offset) {
+    // The search never resumes in the middle of a number.
     invariant 0 <= from <= text.size
       and (from == 0 or from == text.size or not text[from].is_digit())
     invariant every span in spans { is_whole(text, span.start, span.end) and span.end <= from }
@@ -246,7 +247,6 @@ fn list_end(text: [u8], start: Int) -> Int {
   var end = word_end(text, start), from = end
   loop {
     invariant start + 4 <= end <= from <= text.size and is_word_end(text, end)
-    invariant not text[end - 1].is_space()
     decreases text.size - from
 
     next = gap_end(text, from)

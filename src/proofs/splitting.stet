@@ -24,6 +24,5 @@ proof fn blocks_keep_every_line(lines: [[u8]]) {
   if end < lines.size {
     later = lines[end + 1..]
     blocks_keep_every_line(later)
-    flat_map_join([lines[..end].join("\n")], joined_blocks(later), text => text.parts('\n'))
   }
 }
