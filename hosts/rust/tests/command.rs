@@ -1,4 +1,7 @@
 //! Runs the caller as README.md does.
+mod common;
+
+use common::Bundle;
 use std::process::{Command, Output};
 
 fn run(arguments: &[&str]) -> Output {
@@ -25,4 +28,25 @@ fn it_prints_no_notice_without_a_bundle() {
     assert_eq!(output.stdout, b"");
     assert_eq!(output.stderr, b"error: \"nowhere\": no such file or folder\n");
     assert_eq!(run(&[]).status.code(), Some(2));
+}
+
+#[test]
+fn it_warns_of_each_hidden_file_and_folder() {
+    let bundle = Bundle::new("hidden");
+    for name in [".NET Runtime/LICENSE", ".env", ".git/config", ".git/objects/.keep"] {
+        bundle.add(name, "not for the notice");
+    }
+    bundle.add("zlib/.DS_Store", b"\xff\0");
+    bundle.add("zlib/LICENSE", "Copyright 2015 Acme");
+
+    let output = run(&[bundle.0.to_str().unwrap()]);
+    assert_eq!(output.status.code(), Some(0));
+    assert_eq!(output.stdout, b"Components: zlib\nCopyright 2015 Acme\n");
+    assert_eq!(
+        String::from_utf8(output.stderr).unwrap(),
+        "warning: left out \".NET Runtime/\", which is hidden\n\
+         warning: left out \".env\", which is hidden\n\
+         warning: left out \".git/\", which is hidden\n\
+         warning: left out \"zlib/.DS_Store\", which is hidden\n"
+    );
 }

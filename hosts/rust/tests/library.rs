@@ -1,25 +1,11 @@
 //! Calls the built library, on real folders.
-use std::{fs, os::unix::fs::symlink, path::PathBuf, process::Command, thread};
+mod common;
+
+use common::Bundle;
+use std::{os::unix::fs::symlink, process::Command, thread};
 use stet_notice_merger::*;
 
-struct Bundle(PathBuf);
-
 impl Bundle {
-    fn new(name: &str) -> Bundle {
-        let folder = PathBuf::from(env!("CARGO_TARGET_TMPDIR")).join(name);
-        if folder.exists() {
-            fs::remove_dir_all(&folder).unwrap();
-        }
-        fs::create_dir_all(&folder).unwrap();
-        Bundle(folder)
-    }
-
-    fn add(&self, name: &str, contents: impl AsRef<[u8]>) {
-        let path = self.0.join(name);
-        fs::create_dir_all(path.parent().unwrap()).unwrap();
-        fs::write(path, contents).unwrap();
-    }
-
     fn merge(&self) -> Result<Notice, stet::Error<IoError>> {
         stet::block_on(merge_bundle(self.0.to_str().unwrap()))
     }
