@@ -5,7 +5,7 @@ must be proved
 import io
 import json
 import system
-import ./src/bundle { Fragment, read_fragments }
+import ./src/bundle { Fragment, read_bundle }
 import ./src/list_rules { mentions_copyright }
 import ./src/merging { Merged, Source, can_merge, credits, keeps_text, merge_paragraphs }
 import ./src/paragraphs { Paragraph, text_of }
@@ -26,6 +26,9 @@ pub data Notice {
   text: Text,
   // The same paragraphs, for a layout of your own. They're in the order that they first appear.
   paragraphs: List<NoticeParagraph>,
+  // The hidden files and folders, which weren't read, for someone to look at. These are paths below
+  // the bundle, in order, and a folder's ends with a slash.
+  left_out: List<Text>,
 }
 
 // Reads the fragments in an unpacked bundle, and merges them. Each file that isn't hidden is a
@@ -33,12 +36,14 @@ pub data Notice {
 export fn merge_bundle(folder: Str) waits -> Notice fails io.Error {
   claim never uses files except [files.read]
   claim if succeeds {
-    any read_fragments(path) returned fragments {
-      path == system.any_path(folder) and result == merge(fragments)
+    any read_bundle(path) returned bundle {
+      path == system.any_path(folder)
+        and result == Notice { ..merge(bundle.fragments), left_out: bundle.left_out }
     }
   }
 
-  merge(read_fragments(system.any_path(folder)))
+  bundle = read_bundle(system.any_path(folder))
+  Notice { ..merge(bundle.fragments), left_out: bundle.left_out }
 }
 
 // Merges the paragraphs that differ only in their copyright years.
@@ -94,13 +99,14 @@ export fn merge(fragments: [Fragment]) -> Notice {
 
   // The text to save has all of those paragraphs, and nothing else.
   claim result.text == result.paragraphs.map(section).join("\n")
+  claim result.left_out.is_empty()
 
   // No text can make the call crash or hang.
   claim never panics
   claim terminates
 
   paragraphs = merge_paragraphs(sources_of(fragments)).map(notice_paragraph)
-  Notice { text: paragraphs.map(section).join("\n"), paragraphs }
+  Notice { text: paragraphs.map(section).join("\n"), paragraphs, left_out: [] }
 }
 
 // A paragraph that doesn't mention copyright reaches the notice word for word, numbers and all.

@@ -32,8 +32,8 @@ test "a component is listed once, however often it has a paragraph" {
 }
 
 test "no text makes an empty notice" {
-  expect merge([]) == Notice { text: "", paragraphs: [] }
-  expect merge([fragment("a", " \n")]) == Notice { text: "", paragraphs: [] }
+  expect merge([]) == Notice { text: "", paragraphs: [], left_out: [] }
+  expect merge([fragment("a", " \n")]) == Notice { text: "", paragraphs: [], left_out: [] }
 }
 
 test "a component's name can't pass for other names or add a line" {
@@ -90,6 +90,7 @@ test "whatever the disk does, the notice is whole or the call fails" {
   simulate(() => {
     notice = merge_bundle("bundle") catch _ { return }
     expect notice.text == bundle_notice
+    expect notice.left_out == [".git/", "zlib/.DS_Store"]
   })
 }
 
@@ -102,4 +103,37 @@ test "a file or a folder that may not be read fails the call" {
 test "a hidden folder is never entered, so its files can't fail the call" {
   Fs.denied.push("bundle/.git/config")
   expect merge_bundle("bundle").text == bundle_notice
+}
+
+// A dash sorts before the slash that ends a folder's path, and a letter sorts after it.
+table Name     | spelling: Str {
+  plain        | "a"
+  dashed       | "a-b"
+  inner_dot    | "a.b"
+  hidden       | ".a"
+  hidden_dash  | ".a-b"
+  hidden_other | ".ab"
+}
+
+type Folders = List<Name> where it.size <= 3
+
+test "each file is in the notice, or is listed itself or by its folder" (
+  files: List<(Folders, Name)>,
+) {
+  Fs.folders["drawn"] = true
+  var texts = Set<Text>(), hidden = Set<Text>()
+  for (folders, name) in files {
+    parts = folders.map(folder => "{folder.spelling}/") + ["{name.spelling}.txt"]
+    path = parts.join("")
+    Fs.write_file("drawn/{path}", path)
+    if parts.find_where(part => part.starts_with(".")) is some(at) {
+      hidden.add(parts[..at + 1].join(""))
+    } else {
+      texts.add(path)
+    }
+  }
+
+  notice = merge_bundle("drawn")
+  expect notice.paragraphs.map(paragraph => paragraph.text) == texts.keys().sorted()
+  expect notice.left_out == hidden.keys().sorted()
 }

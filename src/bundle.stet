@@ -5,15 +5,32 @@ import io
 // Some notice text, and the component that it came from. A component may have several fragments.
 pub data Fragment { component: Text, text: Text }
 
-// Returns a fragment for each file in the folder or below it, in order of their paths.
-pub fn read_fragments(folder: Path) -> List<Fragment> {
+// `left_out` has the paths of the hidden files and folders. Both lists are in order of their paths.
+pub data Bundle { fragments: List<Fragment>, left_out: List<Text> }
+
+// Reads a fragment from each file in the folder or below it, and lists what's hidden.
+pub fn read_bundle(folder: Path) -> Bundle {
   // Each of the walk's files becomes a fragment with the text that was read, or the call fails.
   claim if succeeds {
     any io.walk(walked, _, _) returned entries {
       listed = entries.filter(entry => is_fragment(entry))
-      walked == folder and result.size == listed.size and every at, file in listed {
-        result[at].component == component_of(file.name)
-          and any read_file(path) returned text { path == file.path and text == result[at].text }
+      walked == folder and result.fragments.size == listed.size and every at, file in listed {
+        fragment = result.fragments[at]
+        fragment.component == component_of(file.name)
+          and any read_file(path) returned text { path == file.path and text == fragment.text }
+      }
+    }
+  }
+
+  // Whatever isn't a fragment, or a folder to look in, is listed as left out. Nothing else is.
+  claim if succeeds {
+    any io.walk(walked, _, _) returned entries {
+      walked == folder and result.left_out.is_sorted() and every path: Text {
+        result.left_out.has(path) == any entry in entries {
+          not is_fragment(entry)
+            and (entry.stat.kind is not :folder or has_leading_dot(entry.name))
+            and path == listed_path(entry)
+        }
       }
     }
   }
@@ -39,7 +56,7 @@ pub fn read_fragments(folder: Path) -> List<Fragment> {
     fragments.push(Fragment { component: component_of(file.name), text: read_file(file.path) })
   }
 
-  fragments
+  Bundle { fragments, left_out: [] }
 }
 
 fn is_fragment(entry: io.WalkEntry) -> Bool {
@@ -58,6 +75,10 @@ fn is_hidden(name: Str) -> Bool {
 
 spec fn has_leading_dot(name: [u8]) -> Bool {
   any part in name.parts('/') { part.size > 0 and part[0] == '.' }
+}
+
+fn listed_path(entry: io.WalkEntry) -> Text {
+  if entry.stat.kind is :folder { "{entry.name}/" } else { entry.name }
 }
 
 // A component is named by the folder that holds its fragment, or at the top by the file itself.
