@@ -2,7 +2,6 @@
 
 ## Open questions about the spec
 - **Which files are fragments?** The spec gives no layout. Every file in the bundle is one, apart from hidden ones, because a guess from its name could silently leave a notice out. A tool whose bundle also holds code can pick the files itself, and call `merge`.
-- **Can a hidden folder be a component?** No, so `.NET Runtime/LICENSE` is left out with no warning. Skipping only known names such as `.git` would keep it, but could put a file such as `.env` in a public notice.
 - **How separate is a paragraph with an unreadable year list?** It merges only with exact copies, since identical paragraphs "become one". It never gains a year from another paragraph. So two that differ only in how a readable list is spelled, as in `2002, 2001` and `2001-2002`, stay apart, though they then look the same in the notice.
 - **Are a holder's years combined across different paragraphs?** No. Each year list is combined with those at the same place in the paragraphs that merge with its own. Otherwise years under one license would be credited under another.
 - **Is every four-digit number in a year's place a year?** Yes, unless it's over a century from the rest of its list. So `Copyright 2015, 2000 Main Street` is sorted, and paragraphs merge that differ only in the number in `(c) 2000 copies`, `512(c) (2012)` or `Copyright Acme, Sydney NSW 2000`. Keeping unsorted lists verbatim and requiring a clear mark would stop that, but many real notices would no longer merge.
@@ -17,6 +16,7 @@
 5. A year list that can't be read is kept verbatim, and keeps its paragraph separate.
 6. Every paragraph of every fragment is in the notice once, and lists exactly the components that it came from.
 7. If part of the bundle can't be read, the call fails. It never returns a partial notice, or a file from outside the bundle.
+8. Every file in the bundle is read into the notice, or is listed as left out (itself or its folder), or fails the call.
 
 ## Other rules
 - Blank lines separate paragraphs. CRs at the end of a line and byte order marks at its start are dropped, and all other spacing has to match. The notice uses LF.
@@ -32,6 +32,7 @@
 - A list takes in the next year if only signs come between them, in any script, or on the same line one or two words with no capital, or a dash and a word. So `2015 − 2020` with a minus sign, `2015 bis 2020` and `2015 - March 2020` are unreadable.
 - Two consecutive years are a range, as in `2015-2016`.
 - A link to a file in the bundle is followed, unless it climbs out by `..` on the way. Any other link, a pipe or a device fails the call.
+- A hidden link, pipe or unreadable entry is listed as left out, and doesn't fail the call. A link, or an entry that may not even be looked up, is listed without a slash. The paths are sorted by their bytes, with a folder's slash, so `.git-old` comes before `.git/`.
 - A blank fragment adds nothing, and a bundle with no text gives an empty notice.
 - In a component's name, each byte that isn't UTF-8 becomes a private-use character.
 - In the notice's text, a component's name is quoted as in JSON if it's blank, or has a comma, a quote or a control character.

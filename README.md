@@ -41,9 +41,11 @@ fn main() -> Result<(), Box<dyn std::error::Error>> {
 | `merge(fragments)` | Does the same for fragments that you've picked and named yourself. |
 | `read_years`, `merge_years`, `format_years` | Read, merge and write a year list on its own. |
 
-A `Notice` has the whole `text`, and its `paragraphs`, each with its `text`, `components` and `unreadable_years`.
+A `Notice` has the whole `text`, and its `paragraphs`, each with its `text`, `components` and `unreadable_years`. It also has `left_out`, which is empty for `merge`.
 
 **Every file in the bundle is a fragment,** unless its name or a folder's begins with a dot. Its component is the path of its folder, such as `zlib` or `@scope/left`, or its own name if it's at the top. If a file can't be read or isn't UTF-8, the call fails with its path. NOTES.md says which year lists are found and read.
+
+**Check `left_out` before you ship.** Hidden files and folders stay out of the notice, since they can hold secrets, but one such as `.NET Runtime/` may be a component. `left_out` has their paths below the bundle, in order. A folder's ends with a slash, and nothing inside it is read or listed. The small caller warns of each, and exits with 0.
 
 ## What's proved
 
@@ -72,6 +74,7 @@ A `Notice` has the whole `text`, and its `paragraphs`, each with its `text`, `co
 **The bundle**
 
 - If `merge_bundle` returns, it has read every file that the folder's listing gave and that isn't hidden, and its notice is the `merge` of their text. So a file that can't be read never gives a partial notice.
+- `left_out` has exactly the hidden files and folders that the listing gave, in order.
 - The compiler checks that no file is ever written.
 
 ## What's only tested
@@ -79,7 +82,7 @@ A `Notice` has the whole `text`, and its `paragraphs`, each with its `text`, `co
 - Which numbers after a bare "(c)", or on or under a copyright line, do begin a list, and where a list ends. These rules are guesses about prose. The proofs can't say that a number really is a year, or that a list is the whole of a range, so a wrong guess can still change a holder's years or an address. NOTES.md lists the known cases.
 - That a merged paragraph, read again as a fragment, has the same wording, lists and years.
 - The order of paragraphs and of components, and which names are quoted.
-- Listing the bundle, naming a component by its folder, and refusing a pipe or a link that leaves the bundle. The tests include disk faults and calls at the same time.
+- Listing the bundle without entering a hidden folder, naming a component by its folder, and refusing a pipe or a link that leaves the bundle. The tests include disk faults and calls at the same time.
 
 `merge` is also compared with a plain model, on drawn fragments with several paragraphs, several holders and unreadable lists. Other tests draw ranges with any sign or short phrase between their years, and addresses after the years, and check that none changes its meaning.
 

@@ -33,6 +33,7 @@ pub data Notice {
 
 // Reads the fragments in an unpacked bundle, and merges them. Each file that isn't hidden is a
 // fragment of the component that its folder names. The call fails if any of them can't be read.
+// What's hidden is listed in `left_out`.
 export fn merge_bundle(folder: Str) waits -> Notice fails io.Error {
   claim never uses files except [files.read]
   claim if succeeds {

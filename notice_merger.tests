@@ -100,9 +100,14 @@ test "a file or a folder that may not be read fails the call" {
   expect merge_bundle("bundle") fails io.Error { reason: :denied, .. }
 }
 
-test "a hidden folder is never entered, so its files can't fail the call" {
-  Fs.denied.push("bundle/.git/config")
-  expect merge_bundle("bundle").text == bundle_notice
+test "what's hidden is listed but never read, so it can't fail the call" {
+  denied = each(".git/config", ".git", "zlib/.DS_Store")
+  Fs.denied.push("bundle/{denied}")
+  notice = merge_bundle("bundle")
+  expect notice.text == bundle_notice
+
+  // Nothing tells that an entry is a folder if it may not even be looked up.
+  expect notice.left_out == [if denied == ".git" { ".git" } else { ".git/" }, "zlib/.DS_Store"]
 }
 
 // A dash sorts before the slash that ends a folder's path, and a letter sorts after it.

@@ -12,7 +12,7 @@ pub data Bundle { fragments: List<Fragment>, left_out: List<Text> }
 pub fn read_bundle(folder: Path) -> Bundle {
   // Each of the walk's files becomes a fragment with the text that was read, or the call fails.
   claim if succeeds {
-    any io.walk(walked, _, _) returned entries {
+    any walk(walked) returned entries {
       listed = entries.filter(entry => is_fragment(entry))
       walked == folder and result.fragments.size == listed.size and every at, file in listed {
         fragment = result.fragments[at]
@@ -24,11 +24,11 @@ pub fn read_bundle(folder: Path) -> Bundle {
 
   // Whatever isn't a fragment, or a folder to look in, is listed as left out. Nothing else is.
   claim if succeeds {
-    any io.walk(walked, _, _) returned entries {
+    any walk(walked) returned entries {
       walked == folder and result.left_out.is_sorted() and every path: Text {
         result.left_out.has(path) == any entry in entries {
           not is_fragment(entry)
-            and (entry.stat.kind is not :folder or has_leading_dot(entry.name))
+            and (not entry.is_folder() or has_leading_dot(entry.name))
             and path == listed_path(entry)
         }
       }
@@ -36,14 +36,15 @@ pub fn read_bundle(folder: Path) -> Bundle {
   }
 
   // Nothing else is read.
-  claim never uses files except [io.walk, read_file]
+  claim never uses files except [walk, read_file]
   claim before read_file(path) {
-    any io.walk(walked, _, _) returned entries {
+    any walk(walked) returned entries {
       walked == folder and any entry in entries { is_fragment(entry) and entry.path == path }
     }
   }
 
-  listed = io.walk(folder, enter: name => not is_hidden(name)).filter(entry => is_fragment(entry))
+  found = walk(folder)
+  listed = found.filter(entry => is_fragment(entry))
   var fragments = List<Fragment>()
   for done, file in listed {
     invariant fragments.size == done and every at in 0..done {
@@ -56,17 +57,50 @@ pub fn read_bundle(folder: Path) -> Bundle {
     fragments.push(Fragment { component: component_of(file.name), text: read_file(file.path) })
   }
 
-  Bundle { fragments, left_out: [] }
+  hidden = found.filter(entry => is_hidden(entry.name))
+  Bundle { fragments, left_out: hidden.map(entry => listed_path(entry)).sorted() }
 }
 
-fn is_fragment(entry: io.WalkEntry) -> Bool {
+// `name` is the path below the bundle. `stat` is none if the entry is gone or may not be looked up.
+data Entry { name: Text, path: Path, stat: io.Stat? }
+
+fn Entry.is_folder(self) -> Bool { @stat is some(stat) and stat.kind is :folder }
+
+// Lists the folder and those below it that aren't hidden, in order of name, and follows no link.
+// `io.walk` won't do, since it fails if it may not look up an entry, even one that's hidden.
+fn walk(folder: Path) -> List<Entry> {
+  claim never uses files except [io.list_names, io.stat_no_follow]
+
+  var entries = entries_in(folder, folder, ""), done = 0
+  while done < entries.size {
+    entry = entries[done]
+    if entry.is_folder() and not is_hidden(entry.name) {
+      entries.append(entries_in(folder, entry.path, "{entry.name}/"))
+    }
+
+    done += 1
+  }
+
+  entries.sorted_by(entry => entry.name[..])
+}
+
+fn entries_in(bundle: Path, folder: Path, prefix: Str) -> List<Entry> {
+  io.list_names(folder).map(own_name => {
+    name = "{prefix}{own_name}"
+    path = bundle.inside(name) else fail io.error(folder, :invalid)
+    stat = io.stat_no_follow(path) catch io.Error { reason: :denied, .. } { none }
+    Entry { name, path, stat }
+  })
+}
+
+fn is_fragment(entry: Entry) -> Bool {
   // Only a hidden file is left out, since any other guess from a name could lose a notice.
-  claim result == (entry.stat.kind is not :folder and not has_leading_dot(entry.name))
+  claim result == (not entry.is_folder() and not has_leading_dot(entry.name))
 
-  not is_hidden(entry.name) and entry.stat.kind is not :folder
+  not is_hidden(entry.name) and not entry.is_folder()
 }
 
-// Archivers and version control leave files such as .DS_Store and .git behind.
+// Files such as .env and .git/config can hold secrets, and a notice is public.
 fn is_hidden(name: Str) -> Bool {
   claim result == has_leading_dot(name)
 
@@ -77,8 +111,8 @@ spec fn has_leading_dot(name: [u8]) -> Bool {
   any part in name.parts('/') { part.size > 0 and part[0] == '.' }
 }
 
-fn listed_path(entry: io.WalkEntry) -> Text {
-  if entry.stat.kind is :folder { "{entry.name}/" } else { entry.name }
+fn listed_path(entry: Entry) -> Text {
+  if entry.is_folder() { "{entry.name}/" } else { entry.name }
 }
 
 // A component is named by the folder that holds its fragment, or at the top by the file itself.

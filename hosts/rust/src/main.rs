@@ -1,9 +1,12 @@
-//! Prints the merged notice of an unpacked bundle, and warns of year lists that couldn't be read.
+//! Prints the merged notice of an unpacked bundle, and warns of what it left out or couldn't read.
 use std::{env, error::Error, io, io::Write, process::ExitCode};
 use stet_notice_merger::{merge_bundle, stet};
 
 async fn print_notice(folder: &str) -> Result<(), Box<dyn Error>> {
     let notice = merge_bundle(folder).await?;
+    for path in &notice.left_out {
+        eprintln!("warning: left out {path:?}, which is hidden");
+    }
     for paragraph in &notice.paragraphs {
         for years in &paragraph.unreadable_years {
             eprintln!("warning: kept {years:?} as it is, in {:?}", paragraph.components);

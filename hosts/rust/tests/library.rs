@@ -2,7 +2,7 @@
 mod common;
 
 use common::Bundle;
-use std::{os::unix::fs::symlink, process::Command, thread};
+use std::{fs, os::unix::fs::symlink, process::Command, thread};
 use stet_notice_merger::*;
 
 impl Bundle {
@@ -35,6 +35,7 @@ fn fragments_can_come_from_memory() {
     let fragment = |name: &str, text: &str| Fragment { component: name.into(), text: text.into() };
     let notice = merge(&[fragment("a", "© 2015 Åsa"), fragment("b", "© 2016 Åsa")]).unwrap();
     assert_eq!(notice.text, "Components: a, b\n© 2015-2016 Åsa\n");
+    assert!(notice.left_out.is_empty());
 }
 
 #[test]
@@ -75,6 +76,17 @@ fn what_is_not_a_text_file_fails_the_call() {
     bundle.add("a/NOTICE", "MIT");
     symlink("a", bundle.0.join("b")).unwrap();
     bundle.assert_fails_at("b", SystemFsError::NotFile);
+}
+
+#[test]
+fn a_hidden_link_or_pipe_is_listed_and_does_not_fail_the_call() {
+    let bundle = Bundle::new("hidden_link_and_pipe");
+    symlink("..", bundle.0.join(".link")).unwrap();
+    fs::create_dir(bundle.0.join("a")).unwrap();
+    assert!(Command::new("mkfifo").arg(bundle.0.join("a/.pipe")).status().unwrap().success());
+    let notice = bundle.merge().unwrap();
+    assert_eq!(notice.text, "");
+    assert_eq!(notice.left_out, [".link", "a/.pipe"]);
 }
 
 #[test]
