@@ -59,6 +59,20 @@ fn a_link_that_leaves_the_bundle_fails_the_call() {
 }
 
 #[test]
+fn a_link_to_what_is_hidden_fails_the_call() {
+    for target in ["../.env", "../.git/config", "../.shortcut", "../.folder/config"] {
+        let bundle = Bundle::new("link_to_hidden");
+        bundle.add(".env", "not for the notice");
+        bundle.add(".git/config", "not for the notice");
+        bundle.add("a/NOTICE", "MIT");
+        symlink(".env", bundle.0.join(".shortcut")).unwrap();
+        symlink(".git", bundle.0.join(".folder")).unwrap();
+        symlink(target, bundle.0.join("a/LICENSE")).unwrap();
+        bundle.assert_fails_at("a/LICENSE", SystemFsError::Denied);
+    }
+}
+
+#[test]
 fn what_is_not_a_text_file_fails_the_call() {
     let bundle = Bundle::new("latin_1");
     bundle.add("a/NOTICE", b"\xa9 2015 Acme");
