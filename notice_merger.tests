@@ -1,3 +1,4 @@
+import file_details
 import sim
 import system { FakeDisk }
 
@@ -141,4 +142,20 @@ test "each file is in the notice, or is listed itself or by its folder" (
   notice = merge_bundle("drawn")
   expect notice.paragraphs.map(paragraph => paragraph.text) == texts.keys().sorted()
   expect notice.left_out == hidden.keys().sorted()
+}
+
+test "a link is followed just if the file that it ends at isn't hidden" (
+  folders: Folders,
+  name: Name,
+  step: Name,
+) {
+  target = folders.map(folder => "{folder.spelling}/").join("") + "{name.spelling}.txt"
+  Fs.write_file("drawn/{target}", "text")
+  file_details.make_symlink(system.any_path(target), "drawn/{step.spelling}.link")
+  file_details.make_symlink(system.any_path("{step.spelling}.link"), "drawn/link")
+  if "/{target}".contains("/.") {
+    expect merge_bundle("drawn") fails io.Error { reason: :denied, .. }
+  } else {
+    expect merge_bundle("drawn").paragraphs[0].components.has("link")
+  }
 }
