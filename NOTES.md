@@ -31,7 +31,7 @@
 - A list that spans over a century is also unreadable, as in `2015, 1600 Main Street`, unless it's in order and has the notice's own dashes and spacing.
 - A list takes in the next year if only signs come between them, in any script, or on the same line one or two words with no capital, or a dash and a word. So `2015 − 2020` with a minus sign, `2015 bis 2020` and `2015 - March 2020` are unreadable.
 - Two consecutive years are a range, as in `2015-2016`.
-- A link to a file in the bundle is followed, unless it climbs out by `..` on the way. Any other link, a pipe or a device fails the call.
+- A link to a file in the bundle is followed, unless that file is hidden, or the link climbs out by `..` on the way. Any other link, a pipe or a device fails the call.
 - A hidden link, pipe or unreadable entry is listed as left out, and doesn't fail the call. A link, or an entry that may not even be looked up, is listed without a slash. The paths are sorted by their bytes, with a folder's slash, so `.git-old` comes before `.git/`.
 - A blank fragment adds nothing, and a bundle with no text gives an empty notice.
 - In a component's name, each byte that isn't UTF-8 becomes a private-use character.

@@ -82,7 +82,7 @@ A `Notice` has the whole `text`, and its `paragraphs`, each with its `text`, `co
 - Which numbers after a bare "(c)", or on or under a copyright line, do begin a list, and where a list ends. These rules are guesses about prose. The proofs can't say that a number really is a year, or that a list is the whole of a range, so a wrong guess can still change a holder's years or an address. NOTES.md lists the known cases.
 - That a merged paragraph, read again as a fragment, has the same wording, lists and years.
 - The order of paragraphs and of components, and which names are quoted.
-- Listing the bundle without entering a hidden folder, naming a component by its folder, and refusing a pipe or a link that leaves the bundle. The tests include disk faults and calls at the same time.
+- Listing the bundle without entering a hidden folder, naming a component by its folder, and refusing a pipe or a link that leaves the bundle or ends at a hidden file. The tests include disk faults and calls at the same time.
 
 `merge` is also compared with a plain model, on drawn fragments with several paragraphs, several holders and unreadable lists. Other tests draw ranges with any sign or short phrase between their years, and addresses after the years, and check that none changes its meaning.
 

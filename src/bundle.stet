@@ -17,7 +17,7 @@ pub fn read_bundle(folder: Path) -> Bundle {
       walked == folder and result.fragments.size == listed.size and every at, file in listed {
         fragment = result.fragments[at]
         fragment.component == component_of(file.name)
-          and any read_file(path) returned text { path == file.path and text == fragment.text }
+          and any read_file(opened, _) returned text { opened == file and text == fragment.text }
       }
     }
   }
@@ -37,24 +37,25 @@ pub fn read_bundle(folder: Path) -> Bundle {
 
   // Nothing else is read.
   claim never uses files except [walk, read_file]
-  claim before read_file(path) {
+  claim before read_file(file, _) {
     any walk(walked) returned entries {
-      walked == folder and any entry in entries { is_fragment(entry) and entry.path == path }
+      walked == folder and entries.has(file) and is_fragment(file)
     }
   }
 
   found = walk(folder)
   listed = found.filter(entry => is_fragment(entry))
+  visible = Set.of(listed.filter_map(file => file.stat).map(stat => file_id(stat)))
   var fragments = List<Fragment>()
   for done, file in listed {
     invariant fragments.size == done and every at in 0..done {
       fragments[at].component == component_of(listed[at].name)
-        and any read_file(path) returned text {
-          path == listed[at].path and text == fragments[at].text
+        and any read_file(opened, _) returned text {
+          opened == listed[at] and text == fragments[at].text
         }
     }
 
-    fragments.push(Fragment { component: component_of(file.name), text: read_file(file.path) })
+    fragments.push(Fragment { component: component_of(file.name), text: read_file(file, visible) })
   }
 
   hidden = found.filter(entry => is_hidden(entry.name))
@@ -65,6 +66,8 @@ pub fn read_bundle(folder: Path) -> Bundle {
 data Entry { name: Text, path: Path, stat: io.Stat? }
 
 fn Entry.is_folder(self) -> Bool { @stat is some(stat) and stat.kind is :folder }
+
+fn Entry.is_link(self) -> Bool { @stat is some(stat) and stat.kind is :link }
 
 // Lists the folder and those below it that aren't hidden, in order of name, and follows no link.
 // `io.walk` won't do, since it fails if it may not look up an entry, even one that's hidden.
@@ -118,15 +121,24 @@ fn listed_path(entry: Entry) -> Text {
 // A component is named by the folder that holds its fragment, or at the top by the file itself.
 fn component_of(name: Str) -> Str { name.cut_last('/').0 }
 
+// Two names lead to the same file if their ids are equal.
+data FileId { device: Int, inode: Int }
+
+fn file_id(stat: io.Stat) -> FileId { FileId { device: stat.device, inode: stat.inode } }
+
 // A walk's path follows a link only as far as it stays in the bundle.
-fn read_file(path: Path) -> Text {
+fn read_file(file: Entry, visible: Set<FileId>) -> Text {
   claim if succeeds {
-    any io.read_text(from, _) returned text { from == path and result == text }
+    any io.read_text(from, _) returned text { from == file.path and result == text }
   }
 
+  path = file.path
   stat = io.stat(path) else fail io.error(path, :missing)
 
   // Reading a pipe would wait forever.
   if stat.kind is not :file { fail io.error(path, :not_file) }
+
+  // A link mustn't bring a hidden file into the notice under another name.
+  if file.is_link() and not visible.has(file_id(stat)) { fail io.error(path, :denied) }
   io.read_text(path)
 }
