@@ -42,6 +42,10 @@ test "a component's name can't pass for other names or add a line" {
   expect notice.text == `Components: "a, b", "c\n\nGPL", ""` + "\nMIT\n"
 }
 
+test "a fragment that's handed in is taken as it is, even with a NUL" {
+  expect merge([fragment("a", "M\u{0}IT")]).text == "Components: a\nM\u{0}IT\n"
+}
+
 test listed_name {
   "@scope/Åsa 2" => "@scope/Åsa 2"
   `"a"`          => `"\"a\""`
@@ -84,6 +88,11 @@ test "a folder that isn't there is a failure, and not an empty notice" {
 
 test "a fragment that isn't UTF-8 fails the call, which names it" {
   Fs.write_file("bundle/old/NOTICE", [0xa9, ' ', '1', '9', '9', '9'])
+  expect merge_bundle("bundle") fails io.Error { reason: :not_utf8, path: "bundle/old/NOTICE", .. }
+}
+
+test "a file with a NUL anywhere fails the call, which names it" {
+  Fs.write_file("bundle/old/NOTICE", each("\u{0}MIT", "M\u{0}IT", "MIT\n\n\u{0}"))
   expect merge_bundle("bundle") fails io.Error { reason: :not_utf8, path: "bundle/old/NOTICE", .. }
 }
 

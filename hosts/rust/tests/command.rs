@@ -2,6 +2,7 @@
 mod common;
 
 use common::Bundle;
+use std::fs;
 use std::process::{Command, Output};
 
 fn run(arguments: &[&str]) -> Output {
@@ -49,4 +50,22 @@ fn it_warns_of_each_hidden_file_and_folder() {
          warning: left out \".git/\", which is hidden\n\
          warning: left out \"zlib/.DS_Store\", which is hidden\n"
     );
+}
+
+#[test]
+fn it_prints_no_notice_if_a_fragment_is_in_utf_16() {
+    let bundle = Bundle::new("utf_16");
+    let text: Vec<_> = "Copyright 2015 Acme".encode_utf16().flat_map(u16::to_le_bytes).collect();
+    bundle.add("a/LICENSE", text);
+    bundle.add("b/LICENSE", "Copyright 2016 Acme");
+    let output = run(&[bundle.0.to_str().unwrap()]);
+    assert_eq!(output.status.code(), Some(1));
+    assert_eq!(output.stdout, b"");
+    assert!(String::from_utf8(output.stderr).unwrap().contains("/a/LICENSE\": "));
+
+    fs::rename(bundle.0.join("a/LICENSE"), bundle.0.join("a/.LICENSE")).unwrap();
+    let output = run(&[bundle.0.to_str().unwrap()]);
+    assert_eq!(output.status.code(), Some(0));
+    assert_eq!(output.stdout, b"Components: b\nCopyright 2016 Acme\n");
+    assert_eq!(output.stderr, b"warning: left out \"a/.LICENSE\", which is hidden\n");
 }
