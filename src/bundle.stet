@@ -35,6 +35,11 @@ pub fn read_bundle(folder: Path) -> Bundle {
     }
   }
 
+  // A file with a NUL isn't text.
+  claim if succeeds {
+    every fragment in result.fragments { not fragment.text.has(0) }
+  }
+
   // Nothing else is read.
   claim never uses files except [walk, read_file]
   claim before read_file(file, _) {
@@ -131,6 +136,8 @@ fn read_file(file: Entry, visible: Set<FileId>) -> Text {
   claim if succeeds {
     any io.read_text(from, _) returned text { from == file.path and result == text }
   }
+
+  claim if succeeds { not result.has(0) }
 
   path = file.path
   stat = io.stat(path) else fail io.error(path, :missing)
