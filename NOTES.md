@@ -33,6 +33,7 @@
 - Two consecutive years are a range, as in `2015-2016`.
 - A link to a file in the bundle is followed, unless that file is hidden, or the link climbs out by `..` on the way. Any other link, a pipe or a device fails the call.
 - A hidden link, pipe or unreadable entry is listed as left out, and doesn't fail the call. A link, or an entry that may not even be looked up, is listed without a slash. The paths are sorted by their bytes, with a folder's slash, so `.git-old` comes before `.git/`.
+- A file with a NUL byte fails with the same reason as one that isn't UTF-8.
 - A blank fragment adds nothing, and a bundle with no text gives an empty notice.
 - In a component's name, each byte that isn't UTF-8 becomes a private-use character.
 - In the notice's text, a component's name is quoted as in JSON if it's blank, or has a comma, a quote or a control character.

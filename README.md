@@ -38,12 +38,12 @@ fn main() -> Result<(), Box<dyn std::error::Error>> {
 | Function | What it does |
 |-|-|
 | `merge_bundle(folder)` | Reads a bundle and returns its `Notice`. It's async and runs on any executor, but holds its thread while it reads and merges. |
-| `merge(fragments)` | Does the same for fragments that you've picked and named yourself. |
+| `merge(fragments)` | Does the same for fragments that you've picked and named yourself, and takes their text as it is. |
 | `read_years`, `merge_years`, `format_years` | Read, merge and write a year list on its own. |
 
 A `Notice` has the whole `text`, and its `paragraphs`, each with its `text`, `components` and `unreadable_years`. It also has `left_out`, which is empty for `merge`.
 
-**Every file in the bundle is a fragment,** unless its name or a folder's begins with a dot. Its component is the path of its folder, such as `zlib` or `@scope/left`, or its own name if it's at the top. If a file can't be read or isn't UTF-8, the call fails with its path. NOTES.md says which year lists are found and read.
+**Every file in the bundle is a fragment,** unless its name or a folder's begins with a dot. Its component is the path of its folder, such as `zlib` or `@scope/left`, or its own name if it's at the top. If a file can't be read, isn't UTF-8 or has a NUL byte, as UTF-16 does, the call fails with its path. NOTES.md says which year lists are found and read.
 
 **Check `left_out` before you ship.** Hidden files and folders stay out of the notice, since they can hold secrets, but one such as `.NET Runtime/` may be a component. `left_out` has their paths below the bundle, in order. A folder's ends with a slash, and nothing inside it is read or listed. The small caller warns of each, and exits with 0.
 
@@ -74,6 +74,7 @@ A `Notice` has the whole `text`, and its `paragraphs`, each with its `text`, `co
 **The bundle**
 
 - If `merge_bundle` returns, it has read every file that the folder's listing gave and that isn't hidden, and its notice is the `merge` of their text. So a file that can't be read never gives a partial notice.
+- No file with a NUL byte goes into a notice.
 - `left_out` has exactly the hidden files and folders that the listing gave, in order.
 - The compiler checks that no file is ever written.
 

@@ -147,5 +147,9 @@ fn read_file(file: Entry, visible: Set<FileId>) -> Text {
 
   // A link mustn't bring a hidden file into the notice under another name.
   if file.is_link() and not visible.has(file_id(stat)) { fail io.error(path, :denied) }
-  io.read_text(path)
+  text = io.read_text(path)
+
+  // UTF-16 with no byte order mark can pass for UTF-8, with a NUL beside each letter.
+  if text.has(0) { fail io.error(path, :not_utf8) }
+  text
 }
