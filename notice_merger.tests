@@ -32,6 +32,20 @@ test "a component is listed once, however often it has a paragraph" {
   expect notice.text == "Components: b, a\nMIT\n"
 }
 
+test "a paragraph with an unreadable list is printed once, and gains no year" {
+  text = "Copyright 2015-present Acme\nCopyright @ Bob"
+  notice = merge([
+    fragment("a", text.replace("@", "2017, 2016")),
+    fragment("b", text.replace("@", "2016-2017")),
+    fragment("c", text.replace("@", "2018")),
+  ])
+
+  expect notice.paragraphs.map(paragraph => paragraph.text)
+    == [text.replace("@", "2016-2017"), text.replace("@", "2018")]
+  expect notice.paragraphs.map(paragraph => paragraph.components) == [["a", "b"], ["c"]]
+  expect notice.paragraphs.all(paragraph => paragraph.unreadable_years == ["2015-present"])
+}
+
 test "no text makes an empty notice" {
   expect merge([]) == Notice { text: "", paragraphs: [], left_out: [] }
   expect merge([fragment("a", " \n")]) == Notice { text: "", paragraphs: [], left_out: [] }

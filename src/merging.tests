@@ -40,9 +40,14 @@ test "one unreadable list keeps its whole paragraph separate" {
     == ["a: © 2018-2015 Ann\n© 2001-2002 Bob", "b: © 2018-2015 Ann\n© 2003 Bob"]
 }
 
-test "beside an unreadable list, the same years in another spelling don't make a copy" {
+test "beside an unreadable list, the same years in another spelling make a copy" {
   expect merged(["© 2015-now Ann\n© 2002, 2001 Bob", "© 2015-now Ann\n© 2001-2002 Bob"])
-    == ["a: © 2015-now Ann\n© 2001-2002 Bob", "b: © 2015-now Ann\n© 2001-2002 Bob"]
+    == ["ab: © 2015-now Ann\n© 2001-2002 Bob"]
+}
+
+test "an unreadable list in another spelling doesn't make a copy" {
+  expect merged(["Copyright 2015-present Acme", "Copyright 2015 - present Acme"])
+    == ["a: Copyright 2015-present Acme", "b: Copyright 2015 - present Acme"]
 }
 
 test "a range that can't be read isn't merged by its first year" {
