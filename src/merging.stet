@@ -90,6 +90,18 @@ pub proof fn unreadable_merges_only_with_copies(a: Paragraph, b: Paragraph) {
   claim text_of(a) == text_of(b)
 }
 
+// No two paragraphs come out with the same wording and the same text for each list.
+pub proof fn no_paragraph_is_repeated(sources: [Source], i: Int, j: Int) {
+  spec merged = merge_paragraphs(sources)
+
+  require 0 <= i < j < merged.size
+
+  spec a = merged[i].paragraph
+  spec b = merged[j].paragraph
+  claim a.wording != b.wording
+    or any at in 0..a.lists.size { a.lists[at].written != b.lists[at].written }
+}
+
 // `fixed_lists` is none if every list can be read.
 data MergeKey { wording: List<Text>, fixed_lists: List<Text>? }
 

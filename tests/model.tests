@@ -97,8 +97,11 @@ fn File.fragment(self) -> Fragment {
 
 fn Draft.merges_with(self, other: Draft) -> Bool {
   is_readable = (@used_lists() + other.used_lists()).all(years => years is not :unreadable(_))
-  if is_readable { @layout == other.layout } else { @text() == other.text() }
+  @layout == other.layout and (is_readable or @meanings() == other.meanings())
 }
+
+// An unreadable list stands for its own text, and any other for its years, however it's spelled.
+fn Draft.meanings(self) -> List<Text> { @used_lists().map(years => model_years([years])) }
 
 fn model_years(lists: [Years]) -> Text {
   if lists[0] is :unreadable(list) { return list.spelling }
@@ -157,6 +160,7 @@ test "every pair of paragraphs with two holders agrees with the model" {
     :single(2015),
     :single(2016),
     :several([2016], 2015, 2015, :tight),
+    :several([], 2015, 2016, :loose),
     :unreadable(:open_ended),
     :unreadable(:backward),
   ]

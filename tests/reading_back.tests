@@ -1,7 +1,10 @@
 // A notice can be a fragment of a larger product, so its paragraphs have to read back as they were
-// merged: with the same wording, and the same years at the same places.
+// merged: with the same wording, and the same years at the same places. And no two may have the
+// same text, or they'd be read back as one.
 
 import random
+import /notice_merger { merge }
+import /src/bundle { Fragment }
 import /src/merging { Source, merge_paragraphs }
 import /src/paragraphs { Paragraph }
 import /src/splitting { split_paragraphs }
@@ -11,7 +14,9 @@ fn expect_to_read_back(fragments: [Text]) {
     .flat_map(fragment => split_paragraphs(fragment))
     .map(text => Source { component: "a", paragraph: Paragraph.parse(text) })
 
-  for merged in merge_paragraphs(sources) {
+  paragraphs = merge_paragraphs(sources)
+  expect Set.of(paragraphs.map(merged => merged.paragraph.text())).size == paragraphs.size
+  for merged in paragraphs {
     again = split_paragraphs(merged.paragraph.text()).map(text => Paragraph.parse(text))
     expect again == [merged.paragraph]
   }
@@ -83,5 +88,16 @@ test "a merged paragraph reads back" (seed: u64) {
   for _ in 0..20 {
     template = draw_template(edit rng)
     expect_to_read_back(List.filled_by(3, _ => with_drawn_lists(edit rng, template)))
+  }
+}
+
+// Drawn fragments seldom spell the same years in two ways, so each is given again as it's printed.
+test "a paragraph isn't repeated beside its own merged text" (seed: u64) {
+  var rng = random.new(seed)
+  for _ in 0..20 {
+    template = draw_template(edit rng)
+    fragments = List.filled_by(3, _ => with_drawn_lists(edit rng, template))
+    alone = fragments.flat_map(text => merge([Fragment { component: "a", text }]).paragraphs)
+    expect_to_read_back(fragments + alone.map(paragraph => paragraph.text))
   }
 }
