@@ -2,7 +2,6 @@
 
 ## Open questions about the spec
 - **Which files are fragments?** The spec gives no layout. Every file in the bundle is one, apart from hidden ones, because a guess from its name could silently leave a notice out. A tool whose bundle also holds code can pick the files itself, and call `merge`.
-- **How separate is a paragraph with an unreadable year list?** It merges only with exact copies, since identical paragraphs "become one". It never gains a year from another paragraph. So two that differ only in how a readable list is spelled, as in `2002, 2001` and `2001-2002`, stay apart, though they then look the same in the notice.
 - **Are a holder's years combined across different paragraphs?** No. Each year list is combined with those at the same place in the paragraphs that merge with its own. Otherwise years under one license would be credited under another.
 - **Is every four-digit number in a year's place a year?** Yes, unless it's over a century from the rest of its list. So `Copyright 2015, 2000 Main Street` is sorted, and paragraphs merge that differ only in the number in `(c) 2000 copies`, `512(c) (2012)` or `Copyright Acme, Sydney NSW 2000`. Keeping unsorted lists verbatim and requiring a clear mark would stop that, but many real notices would no longer merge.
 - **Is `2015 - Acme` an open range?** No, a sign that stands alone after the years only sets the holder off, so with `2010 - Acme` it becomes `2010, 2015 - Acme`. The same goes for `2015 ~ Acme`, and for wording that isn't known, such as `2015 et seq.` Calling these unreadable would keep them apart, with a warning.
@@ -13,10 +12,11 @@
 2. Ranges ascend and never overlap or touch, and every run of consecutive years is one range.
 3. Paragraphs merge only when their text matches exactly outside the year lists, and that text is never changed.
 4. Reading a formatted year list back gives the same years. A merged paragraph, read again as a fragment, has the same lists and years.
-5. A year list that can't be read is kept verbatim, and keeps its paragraph separate.
+5. A year list that can't be read is kept verbatim, and its paragraph never gains a year. That paragraph merges just with those whose unreadable lists match exactly, and whose readable lists each have the same years, however they're spelled.
 6. Every paragraph of every fragment is in the notice once, and lists exactly the components that it came from.
 7. If part of the bundle can't be read, the call fails. It never returns a partial notice, or a file from outside the bundle.
 8. Every file in the bundle is read into the notice, or is listed as left out (itself or its folder), or fails the call.
+9. No two paragraphs of a notice have the same text.
 
 ## Other rules
 - Blank lines separate paragraphs. CRs at the end of a line and byte order marks at its start are dropped, and all other spacing has to match. The notice uses LF.

@@ -58,7 +58,8 @@ A `Notice` has the whole `text`, and its `paragraphs`, each with its `text`, `co
 
 - A fragment is split at its blank lines. No other line is lost, repeated or moved, and none is changed, apart from its line ending and any byte order marks at its start.
 - Every paragraph of every fragment goes into exactly one paragraph of the notice. That one lists exactly the components that it came from, each once.
-- Paragraphs merge exactly when their text matches outside the year lists that were found, and that text is never changed. The exception is one with an unreadable list, which merges only with exact copies, keeps that list verbatim and reports it in `unreadable_years`.
+- Paragraphs merge exactly when their text matches outside the year lists that were found, and that text is never changed. The exception is one with an unreadable list, which also needs the same unreadable lists, and the same years in each readable one. It never gains a year, keeps that list verbatim and reports it in `unreadable_years`.
+- No two paragraphs have both the same wording and the same lists.
 - A list that was found is unreadable only if the reader refuses it, or if it spans over a century and is out of order or not spelled as the notice would spell it.
 - Each readable list has exactly the years that the fragments had at that place in that paragraph, as minimal ranges.
 - The notice's text is those paragraphs and nothing else, each under one line that lists its components.
@@ -82,6 +83,7 @@ A `Notice` has the whole `text`, and its `paragraphs`, each with its `text`, `co
 
 - Which numbers after a bare "(c)", or on or under a copyright line, do begin a list, and where a list ends. These rules are guesses about prose. The proofs can't say that a number really is a year, or that a list is the whole of a range, so a wrong guess can still change a holder's years or an address. NOTES.md lists the known cases.
 - That a merged paragraph, read again as a fragment, has the same wording, lists and years.
+- That no two paragraphs have the same text. The proof leaves out two whose lists were found at different places.
 - The order of paragraphs and of components, and which names are quoted.
 - Listing the bundle without entering a hidden folder, naming a component by its folder, and refusing a pipe or a link that leaves the bundle or ends at a hidden file. The tests include disk faults and calls at the same time.
 

@@ -1,8 +1,10 @@
 // Decides which paragraphs become one, and combines their years.
 
-import ./paragraphs { Paragraph, YearList, text_of, woven }
+import ./paragraphs { Paragraph, YearList }
 import ./year_lists { list_text }
-import ./years { Year, YearRange, covers, is_minimal, merge_years }
+import ./years { Year, YearRange, covers, is_minimal, merge_years, minimal_is_unique }
+
+part proofs/merging
 
 pub data Source { component: Text, paragraph: Paragraph }
 
@@ -10,11 +12,20 @@ pub data Source { component: Text, paragraph: Paragraph }
 pub data Merged { original: Paragraph, paragraph: Paragraph, components: List<Text> }
 
 // Paragraphs merge if they match outside their year lists. If a list can't be read, all their
-// lists have to match too.
+// lists have to say the same too.
 pub spec fn can_merge(a: Paragraph, b: Paragraph) -> Bool {
   a.wording == b.wording
     and ((is_readable(a) and is_readable(b))
-      or every at in 0..a.lists.size { a.lists[at].written == b.lists[at].written })
+      or every at in 0..a.lists.size { says_the_same(a.lists[at], b.lists[at]) })
+}
+
+// Readable lists have the same years, however they're spelled. Any others match exactly.
+spec fn says_the_same(a: YearList, b: YearList) -> Bool {
+  if a.ranges is some(ours) and b.ranges is some(theirs) {
+    every year: Year { covers(ours, year) == covers(theirs, year) }
+  } else {
+    a.ranges is none and b.ranges is none and a.written == b.written
+  }
 }
 
 spec fn is_readable(paragraph: Paragraph) -> Bool {
@@ -69,7 +80,9 @@ pub fn merge_paragraphs(sources: [Source]) -> List<Merged> {
     }
   }
 
-  claim every merged in result { merged.components.all_distinct(name => name) }
+  claim every merged in result {
+    merged.components.size > 0 and merged.components.all_distinct(name => name)
+  }
 
   group_sources(sources).map(group => combine(group))
 }
@@ -84,10 +97,15 @@ pub spec fn keeps_text(merged: Merged) -> Bool {
   }
 }
 
-// Merging never hides or changes what a paragraph with an unreadable list said.
-pub proof fn unreadable_merges_only_with_copies(a: Paragraph, b: Paragraph) {
-  require can_merge(a, b), any list in a.lists { list.ranges is none }
-  claim text_of(a) == text_of(b)
+// A paragraph with an unreadable list never gains or loses a year.
+pub proof fn unreadable_keeps_its_years(sources: [Source], source: Source, merged: Merged) {
+  require sources.has(source), any list in source.paragraph.lists { list.ranges is none }
+  require merge_paragraphs(sources).has(merged), can_merge(source.paragraph, merged.original)
+  claim every at in 0..source.paragraph.lists.size {
+    every year: Year {
+      credits(merged.paragraph, at, year) == credits(source.paragraph, at, year)
+    }
+  }
 }
 
 // No two paragraphs come out with the same wording and the same text for each list.
@@ -100,21 +118,51 @@ pub proof fn no_paragraph_is_repeated(sources: [Source], i: Int, j: Int) {
   spec b = merged[j].paragraph
   claim a.wording != b.wording
     or any at in 0..a.lists.size { a.lists[at].written != b.lists[at].written }
+
+  if a.wording != b.wording { return }
+  spec ours = merged[i].original
+  spec theirs = merged[j].original
+  prove not can_merge(ours, theirs) and keeps_text(merged[i]) and keeps_text(merged[j])
+  if every at in 0..a.lists.size { a.lists[at].written == b.lists[at].written } {
+    prove every at in 0..a.lists.size { a.lists[at].ranges == b.lists[at].ranges } by {
+      text_decides_ranges(a.lists[at], b.lists[at])
+    }
+
+    prove not is_readable(ours) and not is_readable(theirs)
+    keeps_original_years(sources, merged[i])
+    keeps_original_years(sources, merged[j])
+    prove every at in 0..a.lists.size { says_the_same(ours.lists[at], theirs.lists[at]) }
+  }
 }
 
 // `fixed_lists` is none if every list can be read.
-data MergeKey { wording: List<Text>, fixed_lists: List<Text>? }
+data MergeKey { wording: List<Text>, fixed_lists: List<ListKey>? }
+type ListKey = years(List<YearRange>) | verbatim(Text)
 
 fn merge_key(paragraph: Paragraph) -> MergeKey {
   if paragraph.lists.all(list => list.ranges is not none) {
     MergeKey { wording: paragraph.wording, fixed_lists: none }
   } else {
-    MergeKey { wording: paragraph.wording, fixed_lists: paragraph.lists.map(list => list.written) }
+    MergeKey {
+      wording: paragraph.wording,
+      fixed_lists: paragraph.lists.map(list => list_key(list)),
+    }
   }
+}
+
+fn list_key(list: YearList) -> ListKey {
+  if list.ranges is some(ranges) { :years(merge_years(ranges)) } else { :verbatim(list.written) }
 }
 
 proof fn keys_decide_merging(a: Paragraph, b: Paragraph) {
   claim (merge_key(a) == merge_key(b)) == can_merge(a, b)
+
+  if a.wording != b.wording { return }
+  prove every at in 0..a.lists.size {
+    (list_key(a.lists[at]) == list_key(b.lists[at])) == says_the_same(a.lists[at], b.lists[at])
+  } by {
+    list_keys_decide(a.lists[at], b.lists[at])
+  }
 }
 
 fn group_sources(sources: [Source]) -> List<List<Source>> {
@@ -167,7 +215,7 @@ fn combine(group: [Source]) -> Merged {
     result.components.has(component) == any source in group { source.component == component }
   }
 
-  claim result.components.all_distinct(name => name)
+  claim result.components.size > 0 and result.components.all_distinct(name => name)
 
   original = group[0].paragraph
   lists = List.filled_by(original.lists.size, at => combine_list(group, at))

@@ -26,7 +26,7 @@ test "any other difference keeps paragraphs apart" {
   expect merged(["© 2015 Acme, v2015", other]) == ["a: © 2015 Acme, v2015", "b: {other}"]
 }
 
-test "an unreadable list is kept as it is, and merges only with an exact copy" {
+test "an unreadable list is kept as it is, and merges only with the same list" {
   expect merged([
     "© 2015-present Acme",
     "© 2016 Acme",

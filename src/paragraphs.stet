@@ -56,7 +56,7 @@ pub data Paragraph { wording: List<Text>, lists: List<YearList> }
   where wording.size == lists.size + 1
 
 // The text up to the end of the last of these lists.
-pub spec fn woven(wording: [Text], lists: [YearList]) -> [u8] {
+spec fn woven(wording: [Text], lists: [YearList]) -> [u8] {
   if lists.size == 0 or wording.size == 0 { return [] }
   woven(wording[..wording.size - 1], lists[..lists.size - 1])
     + wording[wording.size - 1]

@@ -64,6 +64,32 @@ pub proof fn a_run_is_one_range(ranges: [YearRange], first: Year, last: Year) {
   }
 }
 
+// The same years have only one minimal list.
+pub proof fn minimal_is_unique(a: [YearRange], b: [YearRange]) {
+  require is_minimal(a), is_minimal(b)
+  require every year: Year { covers(a, year) == covers(b, year) }
+  decreases a.size
+  claim a == b
+
+  if a.size > 0 { prove covers(a, a[0].first) and covers(b, a[0].first) }
+  if b.size > 0 { prove covers(b, b[0].first) and covers(a, b[0].first) }
+  if a.size == 0 or b.size == 0 { return }
+
+  // Both begin with the earliest year, and run on to the first one that's missing.
+  prove a[0].first == b[0].first
+  prove not covers(a, a[0].last + 1) and not covers(b, b[0].last + 1)
+  prove a[0].last == b[0].last
+  prove every year: Year {
+    covers(a[1..], year) == (covers(a, year) and year > a[0].last)
+  }
+
+  prove every year: Year {
+    covers(b[1..], year) == (covers(b, year) and year > b[0].last)
+  }
+
+  minimal_is_unique(a[1..], b[1..])
+}
+
 // No other list of the same years is shorter than a minimal one.
 pub proof fn minimal_is_shortest(minimal: [YearRange], other: [YearRange]) {
   require is_minimal(minimal)
