@@ -46,6 +46,28 @@ test "a paragraph with an unreadable list is printed once, and gains no year" {
   expect notice.paragraphs.all(paragraph => paragraph.unreadable_years == ["2015-present"])
 }
 
+test "a no-break space around a list is kept, and doesn't stop the merge" {
+  text = "Copyright_(c)_@_Acme".replace("_", each("\u{a0}", "\u{202f}"))
+  notice = merge([
+    fragment("a", text.replace("@", "2012")),
+    fragment("b", text.replace("@", "2013")),
+    fragment("c", "Copyright (c) 2014 Acme"),
+  ])
+
+  both = text.replace("@", "2012-2013")
+  expect notice.text == "Components: a, b\n{both}\n\nComponents: c\nCopyright (c) 2014 Acme\n"
+  expect notice.paragraphs.all(paragraph => paragraph.unreadable_years == [])
+}
+
+test "a no-break space inside a list makes it unreadable" {
+  space = each("\u{a0}", "\u{202f}")
+  (long, short) = ("2010{space}–{space}2020", "2015{space}–{space}2020")
+  texts: List<Text> = ["©{space}{long} Acme", "©{space}{short} Acme"]
+  notice = merge([fragment("a", texts[0]), fragment("b", texts[1])])
+  expect notice.paragraphs.map(paragraph => paragraph.text) == texts
+  expect notice.paragraphs.map(paragraph => paragraph.unreadable_years) == [[long], [short]]
+}
+
 test "no text makes an empty notice" {
   expect merge([]) == Notice { text: "", paragraphs: [], left_out: [] }
   expect merge([fragment("a", " \n")]) == Notice { text: "", paragraphs: [], left_out: [] }
