@@ -12,6 +12,7 @@ table Layout    | template: Str {
   other_holder  | "Copyright (c) @ Acme Ltd"
   holder_first  | "Copyright Acme, @."
   hanging       | "Copyright:\n    @ Åsa"
+  web_page      | "Copyright\u{a0}(c)\u{202f}@\u{a0}Acme"
   in_prose      | "Version 2004 is © @, by 3Com.\nSee 2015."
   other_prose   | "Version 2004 is © @, by 3Com.\nSee 2016."
   two_holders   | "© @ Ann\n© @ Bob"

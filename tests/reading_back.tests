@@ -39,11 +39,33 @@ const openers: List<Text> = ["Copyright ", "Copyright Acme ", "© ", "(c) ", "Co
 const numbers: List<Text> = ["2015", "2016", "2020", "1999", "1850", "2150", "98"]
 
 const gaps: List<Text> = [
-  ", ", ", ", ",", "-", " – ", ",\n", ",\n  ", ",\n    ", "-\n", " ", " and ",
+  ", ",
+  ", ",
+  ",",
+  "-",
+  " – ",
+  ",\n",
+  ",\n  ",
+  ",\n    ",
+  "-\n",
+  " ",
+  " and ",
+  ",\u{a0}",
 ]
 
 const endings: List<Text> = [
-  "", "", ".", " Ann", ", Åsa", " by Bob", "-present", " - ann", ")", " Act", ", all rights",
+  "",
+  "",
+  ".",
+  " Ann",
+  ", Åsa",
+  " by Bob",
+  "-present",
+  " - ann",
+  ")",
+  " Act",
+  ", all rights",
+  "\u{a0}Ann",
 ]
 
 const breaks: List<Text> = [
@@ -52,6 +74,7 @@ const breaks: List<Text> = [
   "\n  ",
   "\n    ",
   "\n * ",
+  "\n\u{202f}",
   " ",
   "\n\n",
   "\r\r\n",
