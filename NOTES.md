@@ -5,7 +5,7 @@
 - **Are a holder's years combined across different paragraphs?** No. Each year list is combined with those at the same place in the paragraphs that merge with its own. Otherwise years under one license would be credited under another.
 - **Is every four-digit number in a year's place a year?** Yes, unless it's over a century from the rest of its list. So `Copyright 2015, 2000 Main Street` is sorted, and paragraphs merge that differ only in the number in `(c) 2000 copies`, `512(c) (2012)` or `Copyright Acme, Sydney NSW 2000`. Keeping unsorted lists verbatim and requiring a clear mark would stop that, but many real notices would no longer merge.
 - **Is `2015 - Acme` an open range?** No, a sign that stands alone after the years only sets the holder off, so with `2010 - Acme` it becomes `2010, 2015 - Acme`. The same goes for `2015 ~ Acme`, and for wording that isn't known, such as `2015 et seq.` Calling these unreadable would keep them apart, with a warning.
-- **Should years be found in more places?** A list that isn't found is ordinary text, so its paragraph merges only if that text matches, and nothing is reported. That's so for Bob's years in `© 2001 Ann, 2015-present Bob`, for `(c) IBM Corp. 2012`, and where a no-break space follows the mark. Looking in more places would merge more, and take more other numbers for years.
+- **Should years be found in more places?** A list that isn't found is ordinary text, so its paragraph merges only if that text matches, and nothing is reported. That's so for Bob's years in `© 2001 Ann, 2015-present Bob`, and for `(c) IBM Corp. 2012`. Looking in more places would merge more, and take more other numbers for years.
 
 ## Rules that must always hold
 1. A holder's merged years are exactly the years that the merged paragraphs gave that holder. None is added or lost.
@@ -30,6 +30,7 @@
 - Any other list is unreadable, such as `2015-present`, `2015-`, `1997-98`, `2018-2015`, `2015 to 2018` or `2015 2016`. The readable lists in its paragraph are still made minimal.
 - A list that spans over a century is also unreadable, as in `2015, 1600 Main Street`, unless it's in order and has the notice's own dashes and spacing.
 - A list takes in the next year if only signs come between them, in any script, or on the same line one or two words with no capital, or a dash and a word. So `2015 − 2020` with a minus sign, `2015 bis 2020` and `2015 - March 2020` are unreadable.
+- A no-break space (U+00A0 or U+202F) counts as one space in deciding where a list begins and ends, even in a line's indentation. Outside a list it's kept, and has to match exactly. Inside one, it makes the list unreadable.
 - Two consecutive years are a range, as in `2015-2016`.
 - A link to a file in the bundle is followed, unless that file is hidden, or the link climbs out by `..` on the way. Any other link, a pipe or a device fails the call.
 - A hidden link, pipe or unreadable entry is listed as left out, and doesn't fail the call. A link, or an entry that may not even be looked up, is listed without a slash. The paths are sorted by their bytes, with a folder's slash, so `.git-old` comes before `.git/`.

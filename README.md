@@ -68,6 +68,7 @@ A `Notice` has the whole `text`, and its `paragraphs`, each with its `text`, `co
 **Which text may be rewritten**
 
 - Only a readable year list is, and it has no letters in it. A paragraph with no copyright mark and no "(c)" reaches the notice word for word.
+- Lists begin and end just where they would if each no-break space (U+00A0 or U+202F) were a plain one. The rules below count it as one.
 - A list begins with four digits, never cuts a number or a character in two, and takes in no ASCII spacing after it.
 - A list begins straight after a mark. If it begins with 19 or 20, it may instead follow a bare "(c)", be the first number on a copyright line, or start a line that's indented further than an earlier copyright line. No other number begins one.
 - Four digits straight after a mark, such as "Copyright" or ©, are always in a list. That doesn't cover a bare "(c)".

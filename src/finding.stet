@@ -9,7 +9,9 @@ import unicode
 import ./list_rules {
   begins_year, ends_in_mark, has_statement_before, is_hanging, is_labeled, is_list_place, is_margin,
   is_marked, is_on_statement, is_opener, is_statement, is_whole, is_word_end, no_mark_inside,
+  every_place_has_a_mark, mentions_copyright,
 }
+import ./spacing { Respaced, a_list_stays_whole, respacing_makes_no_mark, with_plain_spaces }
 import ./year_lists { a_readable_list_has_no_words, is_list_byte, read_years }
 
 // The bytes from `start` up to, but not including, `end`.
@@ -27,6 +29,38 @@ spec fn has_marked_years(spans: [Span], text: [u8], end: Int) -> Bool {
 
 // Returns where the year lists are, in order.
 pub fn find_year_lists(text: [u8]) -> List<Span> {
+  claim never panics
+  claim terminates
+  claim every span in result { is_whole(text, span.start, span.end) }
+  claim every at in 1..result.size { result[at - 1].end < result[at].start }
+  claim if result.size > 0 { mentions_copyright(text) }
+
+  // They begin and end just where they would if each no-break space were a plain one.
+  spec respaced = with_plain_spaces(text)
+  claim result == find_in_plain_text(respaced.text).map(span => original_span(respaced, span))
+
+  plain = with_plain_spaces(text)
+  found = find_in_plain_text(plain.text)
+  prove if found.size > 0 { mentions_copyright(text) } by {
+    every_place_has_a_mark(plain.text, found[0].start)
+    respacing_makes_no_mark(text, plain)
+  }
+
+  prove every span in found {
+    is_whole(text, plain.origin(span.start), plain.origin(span.end))
+  } by {
+    a_list_stays_whole(text, plain, span.start, span.end)
+  }
+
+  found.map(span => original_span(plain, span))
+}
+
+fn original_span(plain: Respaced, span: Span) -> Span {
+  Span { start: plain.origin(span.start), end: plain.origin(span.end) }
+}
+
+// From here on, the text has no no-break spaces.
+fn find_in_plain_text(text: [u8]) -> List<Span> {
   claim never panics
   claim terminates
   claim every span in result { is_whole(text, span.start, span.end) }

@@ -13,7 +13,7 @@ pub spec fn is_whole(text: [u8], start: Int, end: Int) -> Bool {
   start + 4 <= end <= text.size
     and begins_year(text, start)
     and (start == 0 or not text[start - 1].is_digit())
-    and is_word_end(text, end)
+    and (is_word_end(text, end) or no_break_size(text, end) > 0)
     and not text[end - 1].is_space()
 }
 
@@ -27,6 +27,11 @@ pub spec fn is_word_end(text: [u8], end: Int) -> Bool {
       and text[end] < 128
       and not text[end].is_letter()
       and not text[end].is_digit())
+}
+
+// The size of the no-break space at this position, or 0 if there's none.
+pub spec fn no_break_size(text: [u8], at: Int) -> Int {
+  if appears_at(text, "\u{a0}", at) { 2 } else if appears_at(text, "\u{202f}", at) { 3 } else { 0 }
 }
 
 // A list begins after a clear mark. One that begins with 19 or 20 may also follow a bare "(c)", be

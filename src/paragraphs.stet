@@ -1,7 +1,7 @@
 // Sets a paragraph's year lists apart from its wording.
 
 import ./finding { Span, find_year_lists }
-import ./list_rules { every_place_has_a_mark, mentions_copyright }
+import ./list_rules { mentions_copyright }
 import ./year_lists { format_years, list_text, list_text_spells, read_years, spells_list }
 import ./years { YearRange, is_minimal }
 
@@ -83,9 +83,7 @@ pub fn Paragraph.parse(text: Str) -> Paragraph {
       and result.lists[at].written == text.bytes[span.start..span.end]
   }
 
-  claim if not mentions_copyright(text) { result.lists.size == 0 } by {
-    if spans.size > 0 { every_place_has_a_mark(text, spans[0].start) }
-  }
+  claim if not mentions_copyright(text) { result.lists.size == 0 }
 
   var wording = List<Text>(), lists = List<YearList>(), from = 0
   for done, span in find_year_lists(text) {
