@@ -72,7 +72,7 @@ data Entry { name: Text, path: Path, stat: io.Stat? }
 
 fn Entry.is_folder(self) -> Bool { @stat is some(stat) and stat.kind is :folder }
 
-fn Entry.is_link(self) -> Bool { @stat is some(stat) and stat.kind is :link }
+fn Entry.is_file(self) -> Bool { @stat is some(stat) and stat.kind is :file }
 
 // Lists the folder and those below it that aren't hidden, in order of name, and follows no link.
 // `io.walk` won't do, since it fails if it may not look up an entry, even one that's hidden.
@@ -131,7 +131,6 @@ data FileId { device: Int, inode: Int }
 
 fn file_id(stat: io.Stat) -> FileId { FileId { device: stat.device, inode: stat.inode } }
 
-// A walk's path follows a link only as far as it stays in the bundle.
 fn read_file(file: Entry, visible: Set<FileId>) -> Text {
   claim if succeeds {
     any io.read_text(from, _) returned text { from == file.path and result == text }
@@ -139,17 +138,22 @@ fn read_file(file: Entry, visible: Set<FileId>) -> Text {
 
   claim if succeeds { not result.has(0) }
 
-  path = file.path
+  if not file.is_file() { check_target(file.path, visible) }
+  text = io.read_text(file.path)
+
+  // UTF-16 with no byte order mark can pass for UTF-8, with a NUL beside each letter.
+  if text.has(0) { fail io.error(file.path, :not_utf8) }
+  text
+}
+
+// Fails unless the path leads to one of these files. A walk's path follows a link only as far as it
+// stays in the bundle.
+fn check_target(path: Path, visible: Set<FileId>) {
   stat = io.stat(path) else fail io.error(path, :missing)
 
   // Reading a pipe would wait forever.
   if stat.kind is not :file { fail io.error(path, :not_file) }
 
   // A link mustn't bring a hidden file into the notice under another name.
-  if file.is_link() and not visible.has(file_id(stat)) { fail io.error(path, :denied) }
-  text = io.read_text(path)
-
-  // UTF-16 with no byte order mark can pass for UTF-8, with a NUL beside each letter.
-  if text.has(0) { fail io.error(path, :not_utf8) }
-  text
+  if not visible.has(file_id(stat)) { fail io.error(path, :denied) }
 }
