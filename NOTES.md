@@ -1,11 +1,7 @@
 # Notes
 
 ## Open questions about the spec
-- **Which files are fragments?** The spec gives no layout. Every file in the bundle is one, apart from hidden ones, because a guess from its name could silently leave a notice out. A tool whose bundle also holds code can pick the files itself, and call `merge`.
-- **Are a holder's years combined across different paragraphs?** No. Each year list is combined with those at the same place in the paragraphs that merge with its own. Otherwise years under one license would be credited under another.
-- **Is every four-digit number in a year's place a year?** Yes, unless it's over a century from the rest of its list. So `Copyright 2015, 2000 Main Street` is sorted, and paragraphs merge that differ only in the number in `(c) 2000 copies`, `512(c) (2012)` or `Copyright Acme, Sydney NSW 2000`. Keeping unsorted lists verbatim and requiring a clear mark would stop that, but many real notices would no longer merge.
-- **Is `2015 - Acme` an open range?** No, a sign that stands alone after the years only sets the holder off, so with `2010 - Acme` it becomes `2010, 2015 - Acme`. The same goes for `2015 ~ Acme`, and for wording that isn't known, such as `2015 et seq.` Calling these unreadable would keep them apart, with a warning.
-- **Should years be found in more places?** A list that isn't found is ordinary text, so its paragraph merges only if that text matches, and nothing is reported. That's so for Bob's years in `© 2001 Ann, 2015-present Bob`, and for `(c) IBM Corp. 2012`. Looking in more places would merge more, and take more other numbers for years.
+None.
 
 ## Rules that must always hold
 1. A holder's merged years are exactly the years that the merged paragraphs gave that holder. None is added or lost.
@@ -19,9 +15,11 @@
 9. No two paragraphs of a notice have the same text.
 
 ## Other rules
+- Every file that isn't hidden is a fragment, whatever its name. A tool whose bundle also holds code can pick the files itself, and call `merge`.
+- Years aren't combined across different paragraphs. Each list is combined only with those at the same place in the paragraphs that merge with its own.
 - Blank lines separate paragraphs. CRs at the end of a line and byte order marks at its start are dropped, and all other spacing has to match. The notice uses LF.
 - Paragraphs come in the order that they first appear, and a bundle's files are read in order of their paths.
-- A year list begins with four digits, in one of three places. A number anywhere else is ordinary text.
+- A year list begins with four digits, in one of three places. Years aren't looked for anywhere else, so any other number is ordinary text, and isn't reported.
   - After a mark: "Copyright" or "Copyrighted" in any case, "Copr.", ©, Ⓒ, `&copy;`, "(c)" or "SPDX-FileCopyrightText:".
   - After its holder, on a line that begins with "Copyright", "COPYRIGHT", "Portions Copyright", © or "(C)", if it's the line's first number and ends the statement. It doesn't count after a word in lower case, a month in full or cut short, or a word such as "Act" or "Since".
   - At the start of a line that's indented under such a line, unless the line above ends with a dash or a word such as "to".
@@ -29,6 +27,8 @@
 - A readable list has years from 1000 to 9999 and forward ranges, with commas between them. A range may use -, --, – or —, and spaces may surround a dash or a comma. A list that wraps over lines counts as one line, and is written on one. But a dash that begins a line may be a bullet or a comment, so it makes the list unreadable.
 - Any other list is unreadable, such as `2015-present`, `2015-`, `1997-98`, `2018-2015`, `2015 to 2018` or `2015 2016`. The readable lists in its paragraph are still made minimal.
 - A list that spans over a century is also unreadable, as in `2015, 1600 Main Street`, unless it's in order and has the notice's own dashes and spacing.
+- Within that century rule, a number in a year's place is a year, as in `(c) 2000 copies` or `Copyright Acme, Sydney NSW 2000`.
+- A sign that stands alone after the years only sets the holder off, so `2015 - Acme` and `2015 ~ Acme` aren't open ranges. Nor is wording that isn't known, such as `2015 et seq.`
 - A list takes in the next year if only signs come between them, in any script, or on the same line one or two words with no capital, or a dash and a word. So `2015 − 2020` with a minus sign, `2015 bis 2020` and `2015 - March 2020` are unreadable.
 - A no-break space (U+00A0 or U+202F) counts as one space in deciding where a list begins and ends, even in a line's indentation. Outside a list it's kept, and has to match exactly. Inside one, it makes the list unreadable.
 - Two consecutive years are a range, as in `2015-2016`.

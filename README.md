@@ -47,6 +47,14 @@ A `Notice` has the whole `text`, and its `paragraphs`, each with its `text`, `co
 
 **Check `left_out` before you ship.** Hidden files and folders stay out of the notice, since they can hold secrets, but one such as `.NET Runtime/` may be a component. `left_out` has their paths below the bundle, in order. A folder's ends with a slash, and nothing inside it is read or listed. The small caller warns of each, and exits with 0.
 
+## What to read over
+
+Finding years in prose takes guesses, which have three limits. None of them gives a warning.
+
+- **A number in a year's place is taken for a year,** unless it's over a century from the rest of its list. `Copyright 2015, 2000 Main Street` becomes `Copyright 2000, 2015 Main Street`.
+- **A sign that stands alone after the years only sets the holder off,** and doesn't leave a range open. `© 2010 - Acme` and `© 2015 - Acme` become `© 2010, 2015 - Acme`.
+- **Years are looked for only in a few places.** Anywhere else they're ordinary text, so `(c) IBM Corp. 2012` and `(c) IBM Corp. 2013` stay two paragraphs.
+
 ## What's proved
 
 **Years**
@@ -82,7 +90,7 @@ A `Notice` has the whole `text`, and its `paragraphs`, each with its `text`, `co
 
 ## What's only tested
 
-- Which numbers after a bare "(c)", or on or under a copyright line, do begin a list, and where a list ends. These rules are guesses about prose. The proofs can't say that a number really is a year, or that a list is the whole of a range, so a wrong guess can still change a holder's years or an address. NOTES.md lists the known cases.
+- Which numbers after a bare "(c)", or on or under a copyright line, do begin a list, and where a list ends. These rules are guesses about prose. The proofs can't say that a number really is a year, or that a list is the whole of a range, so a wrong guess can still change a holder's years or an address. "What to read over" has the known cases.
 - That a merged paragraph, read again as a fragment, has the same wording, lists and years.
 - That no two paragraphs have the same text. The proof leaves out two whose lists were found at different places.
 - The order of paragraphs and of components, and which names are quoted.

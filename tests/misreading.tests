@@ -113,3 +113,15 @@ test "a year that belongs to a date or a period isn't its holder's, however that
     }
   }
 }
+
+// ## The limits that README.md gives
+
+test "a number in a year's place is a year" {
+  expect merged(["Copyright 2015, 2000 Main Street"]) == ["Copyright 2000, 2015 Main Street"]
+}
+
+test "a sign that stands alone after the years only sets the holder off" {
+  expect merged(["© 2010 - Acme", "© 2015 - Acme"]) == ["© 2010, 2015 - Acme"]
+}
+
+test "years anywhere else are ordinary text" { expect_kept_apart("(c) IBM Corp. @", "") }
