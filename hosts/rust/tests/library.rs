@@ -152,6 +152,13 @@ fn a_huge_paragraph_merges() {
     );
 }
 
+#[test]
+fn a_huge_paragraph_with_no_break_spaces_merges() {
+    let lines = |years: &str| format!("Copyright\u{a0}{years}\u{202f}Acme\n").repeat(100_000);
+    let notice = merge(&[Fragment { component: "a".into(), text: lines("2016, 2015") }]).unwrap();
+    assert!(notice.text == format!("Components: a\n{}", lines("2015-2016")));
+}
+
 // Each of these lines could begin a list, so reading on from every one of them would take hours.
 #[test]
 fn a_huge_run_of_numbers_that_is_not_a_list_is_kept() {
