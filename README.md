@@ -94,7 +94,7 @@ Finding years in prose takes guesses, which have three limits. None of them give
 - That a merged paragraph, read again as a fragment, has the same wording, lists and years.
 - That no two paragraphs have the same text. The proof leaves out two whose lists were found at different places.
 - The order of paragraphs and of components, and which names are quoted.
-- Listing the bundle without entering a hidden folder, naming a component by its folder, and refusing a pipe or a link that leaves the bundle or ends at a hidden file. The tests include disk faults and calls at the same time.
+- Listing the bundle without entering a hidden folder, naming a component by its folder, the slash after a folder that's left out, and refusing a pipe or a link that leaves the bundle or ends at a hidden file. The tests include disk faults and calls at the same time.
 
 `merge` is also compared with a plain model, on drawn fragments with several paragraphs, several holders and unreadable lists. Other tests draw ranges with any sign or short phrase between their years, and addresses after the years, and check that none changes its meaning.
 

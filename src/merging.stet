@@ -119,19 +119,17 @@ pub proof fn no_paragraph_is_repeated(sources: [Source], i: Int, j: Int) {
   claim a.wording != b.wording
     or any at in 0..a.lists.size { a.lists[at].written != b.lists[at].written }
 
+  // If they did, their originals would have said the same, and so would have merged.
   if a.wording != b.wording { return }
   spec ours = merged[i].original
   spec theirs = merged[j].original
   prove not can_merge(ours, theirs) and keeps_text(merged[i]) and keeps_text(merged[j])
   if every at in 0..a.lists.size { a.lists[at].written == b.lists[at].written } {
-    prove every at in 0..a.lists.size { a.lists[at].ranges == b.lists[at].ranges } by {
-      text_decides_ranges(a.lists[at], b.lists[at])
-    }
+    prove every at in 0..a.lists.size { a.lists[at].ranges == b.lists[at].ranges }
 
     prove not is_readable(ours) and not is_readable(theirs)
     keeps_original_years(sources, merged[i])
     keeps_original_years(sources, merged[j])
-    prove every at in 0..a.lists.size { says_the_same(ours.lists[at], theirs.lists[at]) }
   }
 }
 

@@ -79,13 +79,6 @@ pub proof fn minimal_is_unique(a: [YearRange], b: [YearRange]) {
   prove a[0].first == b[0].first
   prove not covers(a, a[0].last + 1) and not covers(b, b[0].last + 1)
   prove a[0].last == b[0].last
-  prove every year: Year {
-    covers(a[1..], year) == (covers(a, year) and year > a[0].last)
-  }
-
-  prove every year: Year {
-    covers(b[1..], year) == (covers(b, year) and year > b[0].last)
-  }
 
   minimal_is_unique(a[1..], b[1..])
 }

@@ -8,11 +8,6 @@ proof fn list_keys_decide(a: YearList, b: YearList) {
   }
 }
 
-proof fn text_decides_ranges(a: YearList, b: YearList) {
-  require a.written == b.written
-  claim a.ranges == b.ranges
-}
-
 proof fn keeps_original_years(sources: [Source], merged: Merged) {
   require merge_paragraphs(sources).has(merged), not is_readable(merged.original)
   claim every at, list in merged.original.lists { says_the_same(merged.paragraph.lists[at], list) }

@@ -16,8 +16,6 @@ pub proof fn a_list_stays_whole(original: [u8], plain: Respaced, start: Int, end
   require is_whole(plain.text, start, end)
   claim is_whole(original, plain.origin(start), plain.origin(end))
 
-  stretch_is_kept(original, plain, start, start + 4)
-  stretch_is_kept(original, plain, end - 1, end)
   if no_break_size(plain.text, end) > 0 {
     stretch_is_kept(original, plain, end, end + no_break_size(plain.text, end))
   }
@@ -34,6 +32,7 @@ pub proof fn respacing_makes_no_mark(original: [u8], plain: Respaced) {
       mentions_copyright(original)
     }
   } by {
+    // Whichever mark ends here, it's in the original too.
     word_is_kept(original, plain, end, "copyright")
     word_is_kept(original, plain, end, "copyrighted")
     word_is_kept(original, plain, end, "copyrighttext")
