@@ -1,7 +1,7 @@
 # Notes
 
 ## Open questions about the spec
-None.
+- **May a link lead to a hidden file?** No, `a/LICENSE -> ../.env` fails the call, since hidden files stay out. Following it would suit a bundle that links to `.licenses/MIT`, but could put a secret in a public notice.
 
 ## Rules that must always hold
 1. A holder's merged years are exactly the years that the merged paragraphs gave that holder. None is added or lost.
@@ -10,7 +10,7 @@ None.
 4. Reading a formatted year list back gives the same years. A merged paragraph, read again as a fragment, has the same lists and years.
 5. A year list that can't be read is kept verbatim, and its paragraph never gains a year. That paragraph merges just with those whose unreadable lists match exactly, and whose readable lists each have the same years, however they're spelled.
 6. Every paragraph of every fragment is in the notice once, and lists exactly the components that it came from.
-7. If part of the bundle can't be read, the call fails. It never returns a partial notice, or a file from outside the bundle.
+7. If a part of the bundle that isn't hidden can't be read, the call fails. It never returns a partial notice, or a file from outside the bundle.
 8. Every file in the bundle is read into the notice, or is listed as left out (itself or its folder), or fails the call.
 9. No two paragraphs of a notice have the same text.
 
