@@ -1,7 +1,7 @@
 # Notes
 
 ## Open questions about the spec
-- **May a link lead to a hidden file?** No, `a/LICENSE -> ../.env` fails the call, since hidden files stay out. Following it would suit a bundle that links to `.licenses/MIT`, but could put a secret in a public notice.
+None.
 
 ## Rules that must always hold
 1. A holder's merged years are exactly the years that the merged paragraphs gave that holder. None is added or lost.
@@ -9,16 +9,19 @@
 3. Paragraphs merge only when their text matches exactly outside the year lists, and that text is never changed.
 4. Reading a formatted year list back gives the same years. A merged paragraph, read again as a fragment, has the same lists and years.
 5. A year list that can't be read is kept verbatim, and its paragraph never gains a year. That paragraph merges just with those whose unreadable lists match exactly, and whose readable lists each have the same years, however they're spelled.
-6. Every paragraph of every fragment is in the notice once, and lists exactly the components that it came from.
+6. In the layout by paragraph, every paragraph of every fragment is in the notice once, and lists exactly the components that it came from.
 7. If a part of the bundle that isn't hidden can't be read, the call fails. It never returns a partial notice, or a file from outside the bundle.
 8. Every file in the bundle is read into the notice, or is listed as left out (itself or its folder), or fails the call.
-9. No two paragraphs of a notice have the same text.
+9. In the layout by paragraph, no two paragraphs have the same text.
+10. A link to a hidden file, such as `a/LICENSE -> ../.env`, fails the call.
+11. In the layout by license, every fragment can be read whole in one section. All of its paragraphs are there, in its own order, under its component, and changed only in their readable year lists.
+12. In the layout by license, a paragraph names only components that have it at that place, and has exactly the years that its merged blocks gave. Years are never combined across blocks that stay apart, or across sections.
 
 ## Other rules
 - Every file that isn't hidden is a fragment, whatever its name. A tool whose bundle also holds code can pick the files itself, and call `merge`.
 - Years aren't combined across different paragraphs. Each list is combined only with those at the same place in the paragraphs that merge with its own.
 - Blank lines separate paragraphs. CRs at the end of a line and byte order marks at its start are dropped, and all other spacing has to match. The notice uses LF.
-- Paragraphs come in the order that they first appear, and a bundle's files are read in order of their paths.
+- A bundle's files are read in order of their paths. In the layout by paragraph, paragraphs come in the order that they first appear.
 - A year list begins with four digits, in one of three places. Years aren't looked for anywhere else, so any other number is ordinary text, and isn't reported.
   - After a mark: "Copyright" or "Copyrighted" in any case, "Copr.", ©, Ⓒ, `&copy;`, "(c)" or "SPDX-FileCopyrightText:".
   - After its holder, on a line that begins with "Copyright", "COPYRIGHT", "Portions Copyright", © or "(C)", if it's the line's first number and ends the statement. It doesn't count after a word in lower case, a month in full or cut short, or a word such as "Act" or "Since".
@@ -32,9 +35,18 @@
 - A list takes in the next year if only signs come between them, in any script, or on the same line one or two words with no capital, or a dash and a word. So `2015 − 2020` with a minus sign, `2015 bis 2020` and `2015 - March 2020` are unreadable.
 - A no-break space (U+00A0 or U+202F) counts as one space in deciding where a list begins and ends, even in a line's indentation. Outside a list it's kept, and has to match exactly. Inside one, it makes the list unreadable.
 - Two consecutive years are a range, as in `2015-2016`.
-- A link to a file in the bundle is followed, unless that file is hidden, or the link climbs out by `..` on the way. Any other link, a pipe or a device fails the call.
+- A link to a file in the bundle is followed, unless that file is hidden (rule 10), or the link climbs out by `..` on the way. Any other link, a pipe or a device fails the call.
 - A hidden link, pipe or unreadable entry is listed as left out, and doesn't fail the call. A link, or an entry that may not even be looked up, is listed without a slash. The paths are sorted by their bytes, with a folder's slash, so `.git-old` comes before `.git/`.
 - A file with a NUL byte fails with the same reason as one that isn't UTF-8.
 - A blank fragment adds nothing, and a bundle with no text gives an empty notice.
 - In a component's name, each byte that isn't UTF-8 becomes a private-use character.
 - In the notice's text, a component's name is quoted as in JSON if it's blank, or has a comma, a quote or a control character.
+- In the layout by license:
+  - A paragraph is a credit if it has a year list, readable or not, or begins with © or "Copyright" in any case, after any spaces and tabs. A no-break space isn't skipped there. Every other paragraph is terms.
+  - Fragments share a section when their terms are exactly the same paragraphs in the same order, or when they have only credits. A section gives its terms once, repeats included. A blank fragment is in none.
+  - Sections come in the order of their first fragments. A section or a paragraph lists each component once, in the order of its own fragments.
+  - A fragment's consecutive credits are a block, which is given after as many terms paragraphs as it followed in the fragment.
+  - Blocks at one place become one if they're equally long and each pair of paragraphs, in order, would merge. Other blocks follow one another whole, in order of first appearance.
+  - A section begins with `=== Components: `, its components and a blank line. One blank line separates paragraphs, and two separate sections.
+  - A paragraph has its own `Components:` line only if it isn't for all of its section's components, in whatever order, or if its very first characters are `Components:` or `=== Components:`.
+  - The small caller warns of an unreadable list for each paragraph that shows it, so one that's in two sections gives two warnings.
