@@ -247,3 +247,28 @@ fn combine_list(group: [Source], at: Int) -> YearList {
 
   YearList.of(merge_years(all))
 }
+
+// ## Blocks
+
+// A fragment's consecutive credits.
+pub data Block { component: Text, credits: List<Paragraph> }
+
+// Blocks become one if they're equally long, and each pair of paragraphs can merge. Returns the
+// merged blocks in the order that they first appear.
+pub fn merge_blocks(blocks: [Block]) -> List<List<Merged>> {
+  group_blocks(blocks).map(group => combine_blocks(group))
+}
+
+fn group_blocks(blocks: [Block]) -> List<List<Block>> {
+  blocks.group_by(block => block_key(block)).values()
+}
+
+fn block_key(block: Block) -> List<MergeKey> { block.credits.map(credit => merge_key(credit)) }
+
+fn combine_blocks(group: [Block]) -> List<Merged> {
+  List.filled_by(group[0].credits.size, at => combine_credits(group, at))
+}
+
+fn combine_credits(group: [Block], at: Int) -> Merged {
+  combine(group.map(block => Source { component: block.component, paragraph: block.credits[at] }))
+}
