@@ -6,8 +6,10 @@ import io
 import json
 import system
 import ./src/bundle { Fragment, read_bundle }
+import ./src/licenses { License, merge_licenses }
 import ./src/list_rules { mentions_copyright }
 import ./src/merging { Merged, Source, can_merge, credits, keeps_text, merge_paragraphs }
+import ./src/outlines { Outline, is_credit }
 import ./src/paragraphs { Paragraph, text_of }
 import ./src/splitting { split_paragraphs }
 import ./src/years { Year }
@@ -174,8 +176,11 @@ fn section(paragraph: NoticeParagraph) -> Text {
   spec heading = "Components: " + paragraph.components.map(name => listed_name(name)).join(", ")
   claim result == heading + "\n" + paragraph.text + "\n"
 
-  names = paragraph.components.map(name => listed_name(name)).join(", ")
-  "Components: {names}\n{paragraph.text}\n"
+  "{components_line(paragraph.components)}{paragraph.text}\n"
+}
+
+fn components_line(components: [Text]) -> Text {
+  "Components: {components.map(name => listed_name(name)).join(", ")}\n"
 }
 
 // A name is quoted if it could be taken for two names or for none, or could add a line of its own.
@@ -185,4 +190,75 @@ fn listed_name(name: Str) -> Text {
 
   is_unclear = name.is_blank() or name.has(',') or name.has('"') or name.has_controls()
   if is_unclear { json.quote(name) } else { name }
+}
+
+// ## The layout by license
+
+// These are as in a `NoticeParagraph`. A paragraph that isn't a credit is terms.
+pub data SectionParagraph {
+  text: Text,
+  components: List<Text>,
+  unreadable_years: List<Text>,
+  is_credit: Bool,
+}
+
+// The fragments that have the same terms.
+pub data Section {
+  // Where it came from, in the order of the fragments and without repeats.
+  components: List<Text>,
+  // The terms, with each block of credits at the place where its fragments have it.
+  paragraphs: List<SectionParagraph>,
+}
+
+pub data NoticeByLicense {
+  // The whole notice, ready to save. Each section comes under a line that lists its components.
+  text: Text,
+  // The same sections, for a layout of your own. They're in the order of their first fragments.
+  sections: List<Section>,
+  // The hidden files and folders, as in a `Notice`.
+  left_out: List<Text>,
+}
+
+// Gives each license whole and once, with its fragments' credits in their places.
+export fn merge_by_license(fragments: [Fragment]) -> NoticeByLicense {
+  sections = merge_licenses(outlines_of(fragments)).map(license_section)
+  NoticeByLicense { text: sections.map(section_text).join("\n\n"), sections, left_out: [] }
+}
+
+// A blank fragment has no outline.
+fn outlines_of(fragments: [Fragment]) -> List<Outline> {
+  fragments.filter_map(fragment => {
+    paragraphs = split_paragraphs(fragment.text).map(text => Paragraph.parse(text))
+    if paragraphs.is_empty() { none } else { Outline.of(fragment.component, paragraphs) }
+  })
+}
+
+fn license_section(license: License) -> Section {
+  Section {
+    components: license.components,
+    paragraphs: license.paragraphs().map(section_paragraph),
+  }
+}
+
+fn section_paragraph(merged: Merged) -> SectionParagraph {
+  NoticeParagraph { text, components, unreadable_years } = notice_paragraph(merged)
+  SectionParagraph { text, components, unreadable_years, is_credit: is_credit(merged.paragraph) }
+}
+
+fn section_text(shown: Section) -> Text {
+  paragraphs = shown.paragraphs.map(paragraph => paragraph_text(paragraph, shown.components))
+  "=== {components_line(shown.components)}\n{paragraphs.join("\n")}"
+}
+
+// A paragraph's components are among its section's, though perhaps in another order.
+fn paragraph_text(paragraph: SectionParagraph, all_components: [Text]) -> Text {
+  if paragraph.components.size < all_components.size or looks_like_heading(paragraph.text) {
+    "{components_line(paragraph.components)}{paragraph.text}\n"
+  } else {
+    "{paragraph.text}\n"
+  }
+}
+
+fn looks_like_heading(text: Str) -> Bool {
+  text.starts_with("Components:") or text.starts_with("=== Components:")
 }
