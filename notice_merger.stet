@@ -219,6 +219,21 @@ pub data NoticeByLicense {
   left_out: List<Text>,
 }
 
+// Reads a bundle just as `merge_bundle` does, and lays it out by license.
+export fn merge_bundle_by_license(folder: Str) waits -> NoticeByLicense fails io.Error {
+  claim never uses files except [files.read]
+  claim if succeeds {
+    any read_bundle(path) returned bundle {
+      path == system.any_path(folder)
+        and result
+          == NoticeByLicense { ..merge_by_license(bundle.fragments), left_out: bundle.left_out }
+    }
+  }
+
+  bundle = read_bundle(system.any_path(folder))
+  NoticeByLicense { ..merge_by_license(bundle.fragments), left_out: bundle.left_out }
+}
+
 // Gives each license whole and once, with its fragments' credits in their places.
 export fn merge_by_license(fragments: [Fragment]) -> NoticeByLicense {
   sections = merge_licenses(outlines_of(fragments)).map(license_section)

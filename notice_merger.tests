@@ -204,3 +204,51 @@ test "a link is followed just if the file that it ends at isn't hidden" (
     expect merge_bundle("drawn").paragraphs[0].components.has("link")
   }
 }
+
+// ## Bundles laid out by license
+
+test "a bundle is laid out by license just as its fragments are" {
+  fragments = [
+    fragment("a", "MIT License\n\nCopyright 2015 Ann\n\nUse freely."),
+    fragment("b", "Copyright 2018 Ann\n\nKeep this notice."),
+    fragment("c", "MIT License\n\nCopyright Cy\n\nUse freely."),
+    fragment("d", "MIT License\n\nCopyright 2017, 2016 Ann\n\nUse freely."),
+  ]
+
+  for one in fragments { Fs.write_file("four/{one.component}/LICENSE", one.text) }
+  expect merge_bundle_by_license("four") == merge_by_license(fragments)
+}
+
+test "a component's files may be in several sections" {
+  Fs.write_file("several/a/COPYING", "COPYRIGHT Bob\n\nTerms.")
+  Fs.write_file("several/a/LICENSE", "Terms.")
+  Fs.write_file("several/a/NOTICE", "© 2015 Ann")
+  Fs.write_file("several/b/NOTICE", "© 2016 Ann")
+  Fs.write_file("several/c/LICENSE", "")
+  expect merge_bundle_by_license("several").text
+    == "=== Components: a\n\nCOPYRIGHT Bob\n\nTerms.\n\n\n"
+      + "=== Components: a, b\n\n© 2015-2016 Ann\n"
+}
+
+test "by license too, a hidden file is left out and a NUL fails the call" {
+  Fs.write_file("bare/.env", "not for the notice")
+  expect merge_bundle_by_license("bare")
+    == NoticeByLicense { text: "", sections: [], left_out: [".env"] }
+
+  Fs.write_file("bare/a/LICENSE", "M\u{0}IT")
+  expect merge_bundle_by_license("bare") fails io.Error {
+    reason: :not_utf8,
+    path: "bare/a/LICENSE",
+    ..,
+  }
+}
+
+test "whatever the disk does, the notice by license is whole or the call fails" {
+  simulate(() => {
+    notice = merge_bundle_by_license("bundle") catch _ { return }
+    expect notice.text
+      == "=== Components: @scope/left, loose.txt\n\n© 2015, 2018 Acme\n\n\n"
+        + "=== Components: zlib\n\n© 2016 Acme\n\nMIT\n"
+    expect notice.left_out == [".git/", "zlib/.DS_Store"]
+  })
+}

@@ -1,32 +1,52 @@
 //! Prints the merged notice of an unpacked bundle, and warns of what it left out or couldn't read.
 use std::{env, error::Error, io, io::Write, process::ExitCode};
-use stet_notice_merger::{merge_bundle, stet};
+use stet_notice_merger::{merge_bundle, merge_bundle_by_license, stet};
 
-async fn print_notice(folder: &str) -> Result<(), Box<dyn Error>> {
-    let notice = merge_bundle(folder).await?;
-    for path in &notice.left_out {
+fn warn_of_left_out(paths: &[String]) {
+    for path in paths {
         eprintln!("warning: left out {path:?}, which is hidden");
     }
-    for paragraph in &notice.paragraphs {
-        for years in &paragraph.unreadable_years {
-            eprintln!("warning: kept {years:?} as it is, in {:?}", paragraph.components);
-        }
+}
+
+fn warn_of_unreadable(lists: &[String], components: &[String]) {
+    for years in lists {
+        eprintln!("warning: kept {years:?} as it is, in {components:?}");
     }
+}
+
+async fn print_notice(folder: &str, by_license: bool) -> Result<(), Box<dyn Error>> {
+    let text = if by_license {
+        let notice = merge_bundle_by_license(folder).await?;
+        warn_of_left_out(&notice.left_out);
+        for paragraph in notice.sections.iter().flat_map(|section| &section.paragraphs) {
+            warn_of_unreadable(&paragraph.unreadable_years, &paragraph.components);
+        }
+        notice.text
+    } else {
+        let notice = merge_bundle(folder).await?;
+        warn_of_left_out(&notice.left_out);
+        for paragraph in &notice.paragraphs {
+            warn_of_unreadable(&paragraph.unreadable_years, &paragraph.components);
+        }
+        notice.text
+    };
 
     let mut output = io::stdout().lock();
-    output.write_all(notice.text.as_bytes())?;
+    output.write_all(text.as_bytes())?;
     Ok(output.flush()?)
 }
 
 fn main() -> ExitCode {
-    let arguments: Vec<_> = env::args_os().skip(1).map(|argument| argument.into_string()).collect();
-    let [Ok(folder)] = arguments.as_slice() else {
-        eprintln!("usage: merge-notices FOLDER, where the folder's name is UTF-8");
+    let mut arguments = env::args_os().skip(1).peekable();
+    let by_license = arguments.next_if(|argument| argument == "--by-license").is_some();
+    let rest: Vec<_> = arguments.map(|argument| argument.into_string()).collect();
+    let [Ok(folder)] = rest.as_slice() else {
+        eprintln!("usage: merge-notices [--by-license] FOLDER, where the folder's name is UTF-8");
         return ExitCode::from(2);
     };
 
     // Any executor will do. The crate has this one for programs that have none.
-    match stet::block_on(print_notice(folder)) {
+    match stet::block_on(print_notice(folder, by_license)) {
         Ok(()) => ExitCode::SUCCESS,
         Err(error) => {
             eprintln!("error: {error}");

@@ -69,3 +69,64 @@ fn it_prints_no_notice_if_a_fragment_is_in_utf_16() {
     assert_eq!(output.stdout, b"Components: b\nCopyright 2016 Acme\n");
     assert_eq!(output.stderr, b"warning: left out \"a/.LICENSE\", which is hidden\n");
 }
+
+#[test]
+fn it_prints_the_example_bundles_notice_by_license() {
+    let output = run(&["--by-license", "../../examples/bundle"]);
+    assert!(output.status.success());
+    assert_eq!(
+        String::from_utf8(output.stdout).unwrap(),
+        "=== Components: alpha, beta\n\nCopyright (c) 2015-2018, 2020 Acme Ltd\n\n\
+         Use freely, with no warranty.\n\n\n\
+         === Components: gamma\n\nCopyright (c) 2015-present Acme Ltd\n"
+    );
+    assert_eq!(output.stderr, b"warning: kept \"2015-present\" as it is, in [\"gamma\"]\n");
+}
+
+#[test]
+fn by_license_it_warns_once_for_each_paragraph_with_an_unreadable_list() {
+    let bundle = Bundle::new("unreadable_by_license");
+    bundle.add("a/LICENSE", "(c) 2015-present Acme\n\nTerms.");
+    bundle.add("b/LICENSE", "(c) 2016 Acme\n\nTerms.");
+    bundle.add("c/LICENSE", "(c) 2015-present Acme\n\nTerms.");
+    bundle.add("d/LICENSE", "(c) Acme\n\nTerms.");
+    let warning = |names| format!("warning: kept \"2015-present\" as it is, in {names}\n");
+    let output = run(&["--by-license", bundle.0.to_str().unwrap()]);
+    assert_eq!(output.status.code(), Some(0));
+    assert_eq!(String::from_utf8(output.stderr).unwrap(), warning(r#"["a", "c"]"#));
+
+    bundle.add("e/LICENSE", "(c) 2015-present Acme\n\nOther terms.");
+    let output = run(&["--by-license", bundle.0.to_str().unwrap()]);
+    assert_eq!(
+        String::from_utf8(output.stderr).unwrap(),
+        warning(r#"["a", "c"]"#) + &warning(r#"["e"]"#)
+    );
+}
+
+#[test]
+fn by_license_it_warns_of_a_hidden_file_and_refuses_a_nul() {
+    let bundle = Bundle::new("hidden_by_license");
+    bundle.add(".env", "not for the notice");
+    let output = run(&["--by-license", bundle.0.to_str().unwrap()]);
+    assert_eq!(output.status.code(), Some(0));
+    assert_eq!(output.stdout, b"");
+    assert_eq!(output.stderr, b"warning: left out \".env\", which is hidden\n");
+
+    bundle.add("a/LICENSE", "M\0IT");
+    let output = run(&["--by-license", bundle.0.to_str().unwrap()]);
+    assert_eq!(output.status.code(), Some(1));
+    assert_eq!(output.stdout, b"");
+    assert!(String::from_utf8(output.stderr).unwrap().contains("/a/LICENSE\": "));
+}
+
+#[test]
+fn it_prints_its_usage_unless_one_folder_follows_the_option() {
+    let folder = "../../examples/bundle";
+    for arguments in [&["--by-license"][..], &[folder, "--by-license"], &["--by-license", "a", "b"]]
+    {
+        let output = run(arguments);
+        assert_eq!(output.status.code(), Some(2));
+        assert_eq!(output.stdout, b"");
+        assert!(output.stderr.starts_with(b"usage: merge-notices [--by-license] FOLDER"));
+    }
+}
