@@ -166,3 +166,41 @@ fn a_huge_run_of_numbers_that_is_not_a_list_is_kept() {
     let notice = merge(&[Fragment { component: "a".into(), text: text.clone() }]).unwrap();
     assert!(notice.text == format!("Components: a\n{text}\n"));
 }
+
+#[test]
+fn thousands_of_fragments_are_laid_out_by_license() {
+    let bundle = Bundle::new("large_by_license");
+    let terms = "Permission is hereby granted, free of charge.\n\n".repeat(200);
+    for number in 0..3000 {
+        let year = 1990 + number % 31;
+        let text = format!("License {}\n\nCopyright (c) {year} Acme\n\n{terms}", number % 10);
+        bundle.add(&format!("component-{number:04}/LICENSE"), text);
+    }
+
+    let notice = stet::block_on(merge_bundle_by_license(bundle.0.to_str().unwrap())).unwrap();
+    assert_eq!(notice.sections.len(), 10);
+    for (number, section) in notice.sections.iter().enumerate() {
+        assert_eq!((section.components.len(), section.paragraphs.len()), (300, 202));
+        assert_eq!(section.paragraphs[0].text, format!("License {number}"));
+        assert_eq!(section.paragraphs[1].text, "Copyright (c) 1990-2020 Acme");
+        assert!(section.paragraphs[1].is_credit && !section.paragraphs[2].is_credit);
+    }
+}
+
+// Comparing each section, block or credit with all the others would take many minutes.
+#[test]
+fn a_huge_number_of_sections_blocks_or_credits_is_laid_out() {
+    let count = 100_000;
+    let numbered = |start: &str| -> Vec<_> {
+        let fragment = |n| Fragment { component: format!("c{n}"), text: format!("{start} {n}") };
+        (0..count).map(fragment).collect()
+    };
+    assert_eq!(merge_by_license(&numbered("Terms")).unwrap().sections.len(), count);
+
+    let notice = merge_by_license(&numbered("© 2015 Holder")).unwrap();
+    assert_eq!((notice.sections.len(), notice.sections[0].paragraphs.len()), (1, count));
+
+    let text = "© 2015 Acme\n\n".repeat(count) + &"Terms.\n\n".repeat(count);
+    let notice = merge_by_license(&[Fragment { component: "a".into(), text: text.clone() }]);
+    assert!(notice.unwrap().text == format!("=== Components: a\n\n{}\n", text.trim_end()));
+}
