@@ -4,8 +4,24 @@ import ./paragraphs { Paragraph }
 
 // `blocks` has the credits before, between and after the terms, so a block's position is its place.
 // It's empty where there are none.
-pub data Outline { component: Text, terms: List<Paragraph>, blocks: List<List<Paragraph>> }
-  where blocks.size == terms.size + 1
+pub type Outline {
+  pub readonly component: Text,
+  pub readonly terms: List<Paragraph>,
+  pub readonly blocks: List<List<Paragraph>>,
+} where blocks.size == terms.size + 1
+  claim every terms in @terms { not is_credit(terms) }
+  claim every block in @blocks {
+    every credit in block { is_credit(credit) }
+  }
+
+// The first block, and then each of the terms with the block that follows it.
+pub spec fn interleaved<T: Exact>(blocks: [List<T>], terms: [T]) -> [T] {
+  decreases terms.size
+
+  block = blocks.last() else return []
+  last = terms.last() else return block
+  interleaved(blocks[..blocks.size - 1], terms[..terms.size - 1]) + [last] + block
+}
 
 const indentation = ascii_set(" \t")
 
@@ -18,8 +34,19 @@ pub fn is_credit(paragraph: Paragraph) -> Bool {
 }
 
 pub fn Outline.of(component: Str, paragraphs: [Paragraph]) -> Outline {
+  // No paragraph is lost, changed or moved.
+  claim result.component == component and interleaved(result.blocks, result.terms) == paragraphs
+
   var terms = List<Paragraph>(), blocks = List<List<Paragraph>>(), block = List<Paragraph>()
-  for paragraph in paragraphs {
+  for done, paragraph in paragraphs {
+    invariant blocks.size == terms.size
+    invariant interleaved(blocks + [block], terms) == paragraphs[..done]
+    invariant every one in terms { not is_credit(one) }
+    invariant every credit in block { is_credit(credit) }
+    invariant every earlier in blocks {
+      every credit in earlier { is_credit(credit) }
+    }
+
     if is_credit(paragraph) {
       block.push(paragraph)
     } else {
