@@ -6,10 +6,10 @@ import io
 import json
 import system
 import ./src/bundle { Fragment, read_bundle }
-import ./src/licenses { License, merge_licenses }
+import ./src/licenses { License, merge_licenses, paragraphs_in }
 import ./src/list_rules { mentions_copyright }
 import ./src/merging { Merged, Source, can_merge, credits, keeps_text, merge_paragraphs }
-import ./src/outlines { Outline, is_credit }
+import ./src/outlines { Outline, interleaved, is_credit }
 import ./src/paragraphs { Paragraph, text_of }
 import ./src/splitting { split_paragraphs }
 import ./src/years { Year }
@@ -236,19 +236,71 @@ export fn merge_bundle_by_license(folder: Str) waits -> NoticeByLicense fails io
 
 // Gives each license whole and once, with its fragments' credits in their places.
 export fn merge_by_license(fragments: [Fragment]) -> NoticeByLicense {
+  // The sections show just what `merge_licenses` made of the fragments.
+  spec licenses = merge_licenses(outlines_of(fragments))
+  claim result.sections.size == licenses.size
+    and every at, shown in result.sections { shows_license(shown, licenses[at]) }
+
+  // The text to save has all of those sections, and nothing else.
+  claim result.text == result.sections.map(section_text).join("\n\n")
+  claim result.left_out.is_empty()
+
+  // No text can make the call crash or hang.
+  claim never panics
+  claim terminates
+
   sections = merge_licenses(outlines_of(fragments)).map(license_section)
   NoticeByLicense { text: sections.map(section_text).join("\n\n"), sections, left_out: [] }
 }
 
+spec fn shows_license(shown: Section, license: License) -> Bool {
+  opaque
+
+  merged = paragraphs_in(license)
+  shown.components == license.components
+    and shown.paragraphs.size == merged.size
+    and every at, paragraph in shown.paragraphs { shows_merged(paragraph, merged[at]) }
+}
+
+spec fn shows_merged(shown: SectionParagraph, merged: Merged) -> Bool {
+  shown.text == text_of(merged.paragraph)
+    and shown.components == merged.components
+    and shown.unreadable_years
+      == merged.paragraph.lists.filter(list => list.ranges is none).map(list => list.written)
+    and shown.is_credit == is_credit(merged.paragraph)
+}
+
+spec fn is_outline_of(outline: Outline, fragment: Fragment) -> Bool {
+  outline.component == fragment.component
+    and interleaved(outline.blocks, outline.terms) == parsed_paragraphs(fragment)
+}
+
+fn parsed_paragraphs(fragment: Fragment) -> List<Paragraph> {
+  split_paragraphs(fragment.text).map(text => Paragraph.parse(text))
+}
+
 // A blank fragment has no outline.
 fn outlines_of(fragments: [Fragment]) -> List<Outline> {
+  claim every fragment in fragments {
+    parsed_paragraphs(fragment).is_empty()
+      or any outline in result { is_outline_of(outline, fragment) }
+  }
+
+  claim every outline in result {
+    any fragment in fragments {
+      not parsed_paragraphs(fragment).is_empty() and is_outline_of(outline, fragment)
+    }
+  }
+
   fragments.filter_map(fragment => {
-    paragraphs = split_paragraphs(fragment.text).map(text => Paragraph.parse(text))
+    paragraphs = parsed_paragraphs(fragment)
     if paragraphs.is_empty() { none } else { Outline.of(fragment.component, paragraphs) }
   })
 }
 
 fn license_section(license: License) -> Section {
+  claim shows_license(result, license)
+
   Section {
     components: license.components,
     paragraphs: license.paragraphs().map(section_paragraph),
@@ -256,6 +308,8 @@ fn license_section(license: License) -> Section {
 }
 
 fn section_paragraph(merged: Merged) -> SectionParagraph {
+  claim shows_merged(result, merged)
+
   NoticeParagraph { text, components, unreadable_years } = notice_paragraph(merged)
   SectionParagraph { text, components, unreadable_years, is_credit: is_credit(merged.paragraph) }
 }

@@ -1,21 +1,91 @@
 // Gathers the fragments that have the same terms, and merges their credits place by place.
 
-import ./merging { Block, Merged, merge_blocks }
-import ./outlines { Outline }
+import ./merging { Block, Merged, are_merged_blocks, merge_blocks }
+import ./outlines { Outline, interleaved }
+
+part proofs/licenses
 
 // `credits` has the merged blocks at each place, which is before, between or after the terms.
 pub data License { components: List<Text>, terms: List<Merged>, credits: List<List<List<Merged>>> }
   where credits.size == terms.size + 1
 
+pub spec fn has_terms_of(outline: Outline, license: License) -> Bool {
+  outline.terms == license.terms.map(terms => terms.original)
+}
+
+spec fn blocks_at(group: [Outline], place: Int) -> [Block] {
+  group.map(outline => Block {
+    component: outline.component,
+    credits: outline.blocks.get(place) else [],
+  })
+}
+
+// The license has exactly these outlines' components, their terms as they are, and at each place
+// the blocks that they have there.
+pub spec fn is_made_of(license: License, group: [Outline]) -> Bool {
+  opaque
+
+  group.size > 0
+    and license.components.all_distinct(name => name)
+    and (every component: Text {
+      license.components.has(component) == any outline in group { outline.component == component }
+    })
+    and (every terms in license.terms {
+      terms.paragraph == terms.original and terms.components == license.components
+    })
+    and every place, merged in license.credits {
+      are_merged_blocks(merged, blocks_at(group, place))
+    }
+}
+
 // Returns the licenses in the order of their first fragments.
 pub fn merge_licenses(outlines: [Outline]) -> List<License> {
-  group_outlines(outlines).map(group => combine_outlines(group))
+  // Each outline's terms are those of just one license.
+  claim every outline in outlines {
+    any license in result { has_terms_of(outline, license) }
+  }
+
+  claim every outline in outlines {
+    every j in 0..result.size {
+      every i in 0..j {
+        not (has_terms_of(outline, result[i]) and has_terms_of(outline, result[j]))
+      }
+    }
+  }
+
+  // A license takes nothing from an outline with other terms.
+  claim every license in result {
+    is_made_of(license, outlines.filter(outline => has_terms_of(outline, license)))
+  }
+
+  groups = group_outlines(outlines)
+  licenses = groups.map(group => combine_outlines(group))
+  prove every at, license in licenses {
+    identical(groups[at], outlines.filter(outline => has_terms_of(outline, license)))
+  } by {
+    filter_same(
+      outlines,
+      outline => outline.terms == groups[at][0].terms,
+      outline => has_terms_of(outline, license),
+    )
+  }
+
+  licenses
 }
 
 // The credits at each place, and the terms between them.
+pub spec fn paragraphs_in(license: License) -> [Merged] {
+  interleaved(license.credits.map(merged => merged.flat_map(block => block)), license.terms)
+}
+
 pub fn License.paragraphs(self) -> List<Merged> {
+  claim result == paragraphs_in(self)
+
+  spec blocks = @credits.map(merged => merged.flat_map(block => block))
   var paragraphs = @credits[0].flatten()
   for at, terms in @terms {
+    invariant paragraphs == interleaved(blocks[..at + 1], @terms[..at])
+
     paragraphs.push(terms)
     paragraphs.append(@credits[at + 1].flatten())
   }
@@ -24,13 +94,48 @@ pub fn License.paragraphs(self) -> List<Merged> {
 }
 
 fn group_outlines(outlines: [Outline]) -> List<List<Outline>> {
-  outlines.group_by(outline => terms_key(outline)).values()
+  claim every group in result { group.size > 0 }
+  claim every outline in outlines {
+    any group in result { outline.terms == group[0].terms }
+  }
+
+  claim every j in 0..result.size {
+    every i in 0..j { result[i][0].terms != result[j][0].terms }
+  }
+
+  claim every group in result {
+    identical(group, outlines.filter(outline => outline.terms == group[0].terms))
+  }
+
+  prove every a in outlines {
+    every b in outlines { (terms_key(a) == terms_key(b)) == (a.terms == b.terms) }
+  } by {
+    keys_decide_sharing(a, b)
+  }
+
+  groups = outlines.group_by(outline => terms_key(outline)).values()
+  prove every group in groups {
+    identical(group, outlines.filter(outline => outline.terms == group[0].terms))
+  } by {
+    prove identical(group, outlines.filter(outline => terms_key(outline) == terms_key(group[0])))
+    prove outlines.has(group[0])
+    filter_same(
+      outlines,
+      outline => terms_key(outline) == terms_key(group[0]),
+      outline => outline.terms == group[0].terms,
+    )
+  }
+
+  groups
 }
 
 // Terms have no year lists, so their wording is all of their text.
 fn terms_key(outline: Outline) -> List<List<Text>> { outline.terms.map(terms => terms.wording) }
 
 fn combine_outlines(group: [Outline]) -> License {
+  proved require group.size > 0 and every outline in group { outline.terms == group[0].terms }
+  claim has_terms_of(group[0], result) and is_made_of(result, group)
+
   components = Set.of(group.map(outline => outline.component)).keys()
   License {
     components,
@@ -40,6 +145,9 @@ fn combine_outlines(group: [Outline]) -> License {
 }
 
 fn merge_place(group: [Outline], place: Int) -> List<List<Merged>> {
+  proved require every outline in group { 0 <= place < outline.blocks.size }
+  claim are_merged_blocks(result, blocks_at(group, place))
+
   merge_blocks(group.map(outline => Block {
     component: outline.component,
     credits: outline.blocks[place],
