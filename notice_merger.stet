@@ -6,7 +6,9 @@ import io
 import json
 import system
 import ./src/bundle { Fragment, read_bundle }
-import ./src/licenses { License, merge_licenses, paragraphs_in }
+import ./src/licenses {
+  License, has_terms_of, merge_licenses, outline_reads_whole, paragraphs_in, reads_whole,
+}
 import ./src/list_rules { mentions_copyright }
 import ./src/merging { Merged, Source, can_merge, credits, keeps_text, merge_paragraphs }
 import ./src/outlines { Outline, interleaved, is_credit }
@@ -251,6 +253,25 @@ export fn merge_by_license(fragments: [Fragment]) -> NoticeByLicense {
 
   sections = merge_licenses(outlines_of(fragments)).map(license_section)
   NoticeByLicense { text: sections.map(section_text).join("\n\n"), sections, left_out: [] }
+}
+
+// Every fragment that isn't blank can be read whole in one section, under its component.
+pub proof fn fragment_reads_whole(fragments: [Fragment], fragment: Fragment) {
+  require fragments.has(fragment), not parsed_paragraphs(fragment).is_empty()
+
+  spec licenses = merge_licenses(outlines_of(fragments))
+  claim any at, shown in merge_by_license(fragments).sections {
+    shown.components.has(fragment.component)
+      and shows_license(shown, licenses[at])
+      and reads_whole(paragraphs_in(licenses[at]), parsed_paragraphs(fragment), fragment.component)
+  }
+
+  outlines = outlines_of(fragments)
+  if outlines.first_where(outline => is_outline_of(outline, fragment)) is some(outline)
+      and licenses.find_where(license => has_terms_of(outline, license)) is some(at) {
+    outline_reads_whole(outlines, outline, licenses[at])
+    prove shows_license(merge_by_license(fragments).sections[at], licenses[at])
+  }
 }
 
 spec fn shows_license(shown: Section, license: License) -> Bool {

@@ -1,7 +1,11 @@
 // Gathers the fragments that have the same terms, and merges their credits place by place.
 
-import ./merging { Block, Merged, are_merged_blocks, merge_blocks }
+import ./merging {
+  Block, Merged, are_merged_blocks, credits, goes_into, is_merged_block, merge_blocks,
+}
 import ./outlines { Outline, interleaved }
+import ./paragraphs { Paragraph }
+import ./years { Year }
 
 part proofs/licenses
 
@@ -91,6 +95,63 @@ pub fn License.paragraphs(self) -> List<Merged> {
   }
 
   paragraphs
+}
+
+// The merged paragraph is under the component, and differs from its own only in readable lists,
+// which have lost no year.
+spec fn stands_for(merged: Merged, own: Paragraph, component: Text) -> Bool {
+  opaque
+
+  merged.components.has(component)
+    and merged.paragraph.wording == own.wording
+    and every at, list in own.lists {
+      if list.ranges is none {
+        merged.paragraph.lists[at].written == list.written
+      } else {
+        every year: Year {
+          if credits(own, at, year) { credits(merged.paragraph, at, year) }
+        }
+      }
+    }
+}
+
+// Each of the component's own paragraphs has a different one that stands for it, in the same order.
+pub spec fn reads_whole(all: [Merged], own: [Paragraph], component: Text) -> Bool {
+  decreases all.size
+
+  wanted = own.last() else return true
+  merged = all.last() else return false
+  earlier = all[..all.size - 1]
+  reads_whole(earlier, own, component)
+    or (stands_for(merged, wanted, component)
+      and reads_whole(earlier, own[..own.size - 1], component))
+}
+
+// No license is torn apart.
+pub proof fn outline_reads_whole(outlines: [Outline], outline: Outline, license: License) {
+  require outlines.has(outline),
+    merge_licenses(outlines).has(license),
+    has_terms_of(outline, license)
+  claim license.components.has(outline.component)
+  claim reads_whole(
+    paragraphs_in(license),
+    interleaved(outline.blocks, outline.terms),
+    outline.component,
+  )
+
+  group = outlines.filter(other => has_terms_of(other, license))
+  prove group.has(outline) and is_made_of(license, group)
+  blocks = license.credits.map(merged => merged.flat_map(block => block))
+  prove every place in 0..blocks.size {
+    reads_whole(blocks[place], outline.blocks[place], outline.component)
+  } by {
+    block = Block { component: outline.component, credits: outline.blocks[place] }
+    prove blocks_at(group, place).has(block)
+    block_reads_whole(license.credits[place], blocks_at(group, place), block)
+  }
+
+  prove every at, terms in license.terms { stands_for(terms, outline.terms[at], outline.component) }
+  interleaved_reads_whole(blocks, license.terms, outline.blocks, outline.terms, outline.component)
 }
 
 fn group_outlines(outlines: [Outline]) -> List<List<Outline>> {
