@@ -7,7 +7,8 @@ import json
 import system
 import ./src/bundle { Fragment, read_bundle }
 import ./src/licenses {
-  License, has_terms_of, merge_licenses, outline_reads_whole, paragraphs_in, reads_whole,
+  License, has_terms_of, merge_licenses, names_are_the_licenses, names_some_of, outline_reads_whole,
+  paragraphs_in, reads_whole,
 }
 import ./src/list_rules { mentions_copyright }
 import ./src/merging { Merged, Source, can_merge, credits, keeps_text, merge_paragraphs }
@@ -182,6 +183,8 @@ fn section(paragraph: NoticeParagraph) -> Text {
 }
 
 fn components_line(components: [Text]) -> Text {
+  claim result == "Components: " + components.map(name => listed_name(name)).join(", ") + "\n"
+
   "Components: {components.map(name => listed_name(name)).join(", ")}\n"
 }
 
@@ -274,6 +277,35 @@ pub proof fn fragment_reads_whole(fragments: [Fragment], fragment: Fragment) {
   }
 }
 
+// A paragraph that has no line of its own is for all of its section's components, and no others.
+// Any other paragraph comes under a line that lists its own.
+pub proof fn headings_are_true(fragments: [Fragment], shown: Section, paragraph: SectionParagraph) {
+  require merge_by_license(fragments).sections.has(shown), shown.paragraphs.has(paragraph)
+  claim names_some_of(paragraph.components, shown.components)
+
+  spec is_for_all = every name in shown.components { paragraph.components.has(name) }
+  spec is_plain = not paragraph.text.starts_with("Components:")
+    and not paragraph.text.starts_with("=== Components:")
+  claim paragraph_text(paragraph, shown.components)
+    == if is_for_all and is_plain {
+      paragraph.text + "\n"
+    } else {
+      components_line(paragraph.components) + paragraph.text + "\n"
+    }
+
+  licenses = merge_licenses(outlines_of(fragments))
+  if merge_by_license(fragments).sections.find(shown) is some(at) {
+    names_are_the_licenses(outlines_of(fragments), licenses[at])
+    prove shows_license(shown, licenses[at])
+  }
+
+  // Neither list has a repeat, so they have the same names just if they're equally long.
+  pigeonhole(paragraph.components, name => name, shown.components)
+  if is_for_all {
+    pigeonhole(shown.components, name => name, paragraph.components)
+  }
+}
+
 spec fn shows_license(shown: Section, license: License) -> Bool {
   opaque
 
@@ -336,6 +368,9 @@ fn section_paragraph(merged: Merged) -> SectionParagraph {
 }
 
 fn section_text(shown: Section) -> Text {
+  spec body = shown.paragraphs.map(paragraph => paragraph_text(paragraph, shown.components))
+  claim result == "=== " + components_line(shown.components) + "\n" + body.join("\n")
+
   paragraphs = shown.paragraphs.map(paragraph => paragraph_text(paragraph, shown.components))
   "=== {components_line(shown.components)}\n{paragraphs.join("\n")}"
 }

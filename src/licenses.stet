@@ -154,6 +154,31 @@ pub proof fn outline_reads_whole(outlines: [Outline], outline: Outline, license:
   interleaved_reads_whole(blocks, license.terms, outline.blocks, outline.terms, outline.component)
 }
 
+pub spec fn names_some_of(names: [Text], all: [Text]) -> Bool {
+  names.size > 0 and names.all_distinct(name => name) and every name in names { all.has(name) }
+}
+
+// A paragraph names at least one of its license's components, none twice, and no others.
+pub proof fn names_are_the_licenses(outlines: [Outline], license: License) {
+  require merge_licenses(outlines).has(license)
+  claim license.components.all_distinct(name => name)
+  claim every merged in paragraphs_in(license) {
+    names_some_of(merged.components, license.components)
+  }
+
+  group = outlines.filter(other => has_terms_of(other, license))
+  prove is_made_of(license, group)
+  prove license.components.has(group[0].component)
+  blocks = license.credits.map(merged => merged.flat_map(block => block))
+  prove every place in 0..blocks.size {
+    every merged in blocks[place] { names_some_of(merged.components, license.components) }
+  } by {
+    credits_name_their_blocks(license.credits[place], blocks_at(group, place), license.components)
+  }
+
+  interleaved_adds_nothing(blocks, license.terms)
+}
+
 fn group_outlines(outlines: [Outline]) -> List<List<Outline>> {
   claim every group in result { group.size > 0 }
   claim every outline in outlines {

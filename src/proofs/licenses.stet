@@ -111,3 +111,32 @@ proof fn interleaved_reads_whole(
     component,
   )
 }
+
+// ## The components that a paragraph names
+
+proof fn credits_name_their_blocks(all: [List<Merged>], blocks: [Block], components: [Text]) {
+  require are_merged_blocks(all, blocks), every block in blocks { components.has(block.component) }
+  claim every credit in all.flat_map(merged => merged) {
+    names_some_of(credit.components, components)
+  }
+
+  prove every merged in all {
+    every credit in merged { names_some_of(credit.components, components) }
+  } by {
+    prove is_merged_block(merged, blocks)
+    if blocks.first_where(block => goes_into(block.credits, merged)) is some(block) {
+      prove credit.components.has(block.component)
+    }
+  }
+}
+
+proof fn interleaved_adds_nothing(blocks: [List<Merged>], terms: [Merged]) {
+  decreases terms.size
+  claim every merged in interleaved(blocks, terms) {
+    terms.has(merged) or any block in blocks { block.has(merged) }
+  }
+
+  if blocks.size > 0 and terms.size > 0 {
+    interleaved_adds_nothing(blocks[..blocks.size - 1], terms[..terms.size - 1])
+  }
+}
