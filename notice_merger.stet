@@ -273,7 +273,6 @@ pub proof fn fragment_reads_whole(fragments: [Fragment], fragment: Fragment) {
   if outlines.first_where(outline => is_outline_of(outline, fragment)) is some(outline)
       and licenses.find_where(license => has_terms_of(outline, license)) is some(at) {
     outline_reads_whole(outlines, outline, licenses[at])
-    prove shows_license(merge_by_license(fragments).sections[at], licenses[at])
   }
 }
 

@@ -62,19 +62,7 @@ pub fn merge_licenses(outlines: [Outline]) -> List<License> {
     is_made_of(license, outlines.filter(outline => has_terms_of(outline, license)))
   }
 
-  groups = group_outlines(outlines)
-  licenses = groups.map(group => combine_outlines(group))
-  prove every at, license in licenses {
-    identical(groups[at], outlines.filter(outline => has_terms_of(outline, license)))
-  } by {
-    filter_same(
-      outlines,
-      outline => outline.terms == groups[at][0].terms,
-      outline => has_terms_of(outline, license),
-    )
-  }
-
-  licenses
+  group_outlines(outlines).map(group => combine_outlines(group))
 }
 
 // The credits at each place, and the terms between them.
@@ -142,15 +130,15 @@ pub proof fn outline_reads_whole(outlines: [Outline], outline: Outline, license:
   group = outlines.filter(other => has_terms_of(other, license))
   prove group.has(outline) and is_made_of(license, group)
   blocks = license.credits.map(merged => merged.flat_map(block => block))
+
+  // Its block at each place is among the credits there, and its terms are the license's own.
   prove every place in 0..blocks.size {
     reads_whole(blocks[place], outline.blocks[place], outline.component)
   } by {
     block = Block { component: outline.component, credits: outline.blocks[place] }
-    prove blocks_at(group, place).has(block)
     block_reads_whole(license.credits[place], blocks_at(group, place), block)
   }
 
-  prove every at, terms in license.terms { stands_for(terms, outline.terms[at], outline.component) }
   interleaved_reads_whole(blocks, license.terms, outline.blocks, outline.terms, outline.component)
 }
 
@@ -195,8 +183,6 @@ fn group_outlines(outlines: [Outline]) -> List<List<Outline>> {
 
   prove every a in outlines {
     every b in outlines { (terms_key(a) == terms_key(b)) == (a.terms == b.terms) }
-  } by {
-    keys_decide_sharing(a, b)
   }
 
   groups = outlines.group_by(outline => terms_key(outline)).values()
@@ -205,11 +191,6 @@ fn group_outlines(outlines: [Outline]) -> List<List<Outline>> {
   } by {
     prove identical(group, outlines.filter(outline => terms_key(outline) == terms_key(group[0])))
     prove outlines.has(group[0])
-    filter_same(
-      outlines,
-      outline => terms_key(outline) == terms_key(group[0]),
-      outline => outline.terms == group[0].terms,
-    )
   }
 
   groups

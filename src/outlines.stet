@@ -38,15 +38,7 @@ pub fn Outline.of(component: Str, paragraphs: [Paragraph]) -> Outline {
   claim result.component == component and interleaved(result.blocks, result.terms) == paragraphs
 
   var terms = List<Paragraph>(), blocks = List<List<Paragraph>>(), block = List<Paragraph>()
-  for done, paragraph in paragraphs {
-    invariant blocks.size == terms.size
-    invariant interleaved(blocks + [block], terms) == paragraphs[..done]
-    invariant every one in terms { not is_credit(one) }
-    invariant every credit in block { is_credit(credit) }
-    invariant every earlier in blocks {
-      every credit in earlier { is_credit(credit) }
-    }
-
+  for paragraph in paragraphs {
     if is_credit(paragraph) {
       block.push(paragraph)
     } else {

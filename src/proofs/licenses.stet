@@ -1,15 +1,5 @@
 part of licenses
 
-proof fn keys_decide_sharing(a: Outline, b: Outline) {
-  claim (terms_key(a) == terms_key(b)) == (a.terms == b.terms)
-
-  if terms_key(a) != terms_key(b) { return }
-  prove every at in 0..a.terms.size { a.terms[at] == b.terms[at] } by {
-    prove a.terms[at].lists.size == 0 and b.terms[at].lists.size == 0
-    prove terms_key(a)[at] == terms_key(b)[at]
-  }
-}
-
 // ## Reading a fragment whole
 
 proof fn joined_reads_whole(
@@ -25,22 +15,10 @@ proof fn joined_reads_whole(
 
   if b.size == 0 { return }
   earlier = b[..b.size - 1]
-  prove (a + b)[..a.size + b.size - 1] == a + earlier
   if reads_whole(earlier, own_b, component) {
     joined_reads_whole(a, own_a, earlier, own_b, component)
   } else {
-    prove (own_a + own_b)[..own_a.size + own_b.size - 1] == own_a + own_b[..own_b.size - 1]
     joined_reads_whole(a, own_a, earlier, own_b[..own_b.size - 1], component)
-  }
-}
-
-proof fn pairs_read_whole(all: [Merged], own: [Paragraph], component: Text) {
-  require all.size == own.size, every at in 0..all.size { stands_for(all[at], own[at], component) }
-  decreases all.size
-  claim reads_whole(all, own, component)
-
-  if all.size > 0 {
-    pairs_read_whole(all[..all.size - 1], own[..own.size - 1], component)
   }
 }
 
@@ -62,15 +40,12 @@ proof fn block_reads_whole(all: [List<Merged>], blocks: [Block], block: Block) {
   require are_merged_blocks(all, blocks), blocks.has(block)
   claim reads_whole(all.flat_map(merged => merged), block.credits, block.component)
 
-  prove any merged in all { goes_into(block.credits, merged) }
-
   if all.find_where(merged => goes_into(block.credits, merged)) is some(position) {
     prove is_merged_block(all[position], blocks)
     prove every at, credit in all[position] {
       stands_for(credit, block.credits[at], block.component)
     }
 
-    pairs_read_whole(all[position], block.credits, block.component)
     flattened_reads_whole(all, position, block.credits, block.component)
   }
 }
@@ -101,7 +76,8 @@ proof fn interleaved_reads_whole(
   )
   earlier = interleaved(blocks[..last + 1], terms[..last])
   own_earlier = interleaved(own_blocks[..last + 1], own_terms[..last])
-  pairs_read_whole([terms[last]], [own_terms[last]], component)
+
+  // Add the last of the terms, and then the block that follows it.
   joined_reads_whole(earlier, own_earlier, [terms[last]], [own_terms[last]], component)
   joined_reads_whole(
     earlier + [terms[last]],

@@ -33,13 +33,6 @@ proof fn block_keys_decide(a: Block, b: Block) {
 
 proof fn merging_blocks_is_transitive(block: [Paragraph], a: [Paragraph], b: [Paragraph]) {
   claim if can_merge_blocks(block, a) and can_merge_blocks(block, b) { can_merge_blocks(a, b) }
-
-  if not can_merge_blocks(block, a) or not can_merge_blocks(block, b) { return }
-  prove every at in 0..a.size { can_merge(a[at], b[at]) } by {
-    keys_decide_merging(block[at], a[at])
-    keys_decide_merging(block[at], b[at])
-    keys_decide_merging(a[at], b[at])
-  }
 }
 
 proof fn other_blocks_add_nothing(merged: [Merged], group: [Block], blocks: [Block]) {
