@@ -1,6 +1,6 @@
 # Notice Fragment Year Merger
 
-A library for Rust programs. It reads components' notice fragments from an unpacked bundle, and merges the paragraphs that differ only in their copyright years. Each holder's years become the shortest sorted list, and each paragraph lists the components that it came from.
+A library for Rust programs. It reads components' notice fragments from an unpacked bundle, and merges the paragraphs that differ only in their copyright years. Each holder's years become the shortest sorted list, and each paragraph lists the components that it came from. The notice is laid out by paragraph or by license.
 
 ## Try it
 
@@ -9,7 +9,7 @@ Build the crate, and run the small caller in hosts/rust on the example bundle:
     stet release notice_merger.stet --lib rust -o dist/rust
     cargo run --quiet --manifest-path hosts/rust/Cargo.toml -- examples/bundle
 
-There alpha credits Acme for `2015-2017`, beta for `2016, 2018, 2020` and gamma for `2015-present`. It warns that it kept the last as it is, and prints:
+There alpha credits Acme for `2015-2017`, beta for `2016, 2018, 2020` and gamma for `2015-present`. It warns that it kept the last as it is, and prints the notice by paragraph:
 
     Components: alpha, beta
     Copyright (c) 2015-2018, 2020 Acme Ltd
@@ -19,6 +19,25 @@ There alpha credits Acme for `2015-2017`, beta for `2016, 2018, 2020` and gamma 
 
     Components: gamma
     Copyright (c) 2015-present Acme Ltd
+
+With `--by-license` before the folder, it prints:
+
+    === Components: alpha, beta
+
+    Copyright (c) 2015-2018, 2020 Acme Ltd
+
+    Use freely, with no warranty.
+
+
+    === Components: gamma
+
+    Copyright (c) 2015-present Acme Ltd
+
+## Which layout to choose
+
+**Choose by license for a notice that people will read,** or whenever each license has to stay whole. Fragments with exactly the same terms share a section, which gives those terms once, with each fragment's credits where it had them. A paragraph that's for only some of the section's components comes under its own `Components:` line, and so does one that could pass for a heading. Years are combined only where the same run of credits stands at the same place in a section, so a paragraph may appear more than once.
+
+**Choose by paragraph to see each paragraph just once,** with a holder's years combined across all the licenses that credit them in the same words. Each paragraph comes where it first appears, so licenses that share a paragraph are torn apart.
 
 ## Call it
 
@@ -39,9 +58,12 @@ fn main() -> Result<(), Box<dyn std::error::Error>> {
 |-|-|
 | `merge_bundle(folder)` | Reads a bundle and returns its `Notice`. It's async and runs on any executor, but holds its thread while it reads and merges. |
 | `merge(fragments)` | Does the same for fragments that you've picked and named yourself, and takes their text as it is. |
+| `merge_bundle_by_license(folder)`, `merge_by_license(fragments)` | Do the same as those two, but return a `NoticeByLicense`. |
 | `read_years`, `merge_years`, `format_years` | Read, merge and write a year list on its own. |
 
 A `Notice` has the whole `text`, and its `paragraphs`, each with its `text`, `components` and `unreadable_years`. It also has `left_out`, which is empty for `merge`.
+
+A `NoticeByLicense` has the whole `text`, `left_out` and its `sections`, each with its `components` and `paragraphs`. Those paragraphs have the same three fields, and `is_credit`.
 
 **Every file in the bundle is a fragment,** unless its name or a folder's begins with a dot. Its component is the path of its folder, such as `zlib` or `@scope/left`, or its own name if it's at the top. If a file can't be read, isn't UTF-8 or has a NUL byte, as UTF-16 does, the call fails with its path. NOTES.md says which year lists are found and read.
 
@@ -54,6 +76,11 @@ Finding years in prose takes guesses, which have three limits. None of them give
 - **A number in a year's place is taken for a year,** unless it's over a century from the rest of its list. `Copyright 2015, 2000 Main Street` becomes `Copyright 2000, 2015 Main Street`.
 - **A sign that stands alone after the years only sets the holder off,** and doesn't leave a range open. `© 2010 - Acme` and `© 2015 - Acme` become `© 2010, 2015 - Acme`.
 - **Years are looked for only in a few places.** Anywhere else they're ordinary text, so `(c) IBM Corp. 2012` and `(c) IBM Corp. 2013` stay two paragraphs.
+
+The layout by license also guesses which paragraphs are credits: those that have a year list, readable or not, or that begin with © or "Copyright" in any case, after any spaces and tabs. Everything else is terms. A wrong guess loses no text and gives no warning, but it changes which fragments share a section.
+
+- **A credit may be taken for terms.** `(c) Ann` and `(c) Bob` are terms, so one license under each of them makes two sections.
+- **Terms may be taken for a credit,** such as `Copyright holders give no warranty.`, or terms with no blank line between them and `© 2015 Ann`. Fragments that differ only there share a section, where each has that paragraph under its own `Components:` line.
 
 ## What's proved
 
@@ -73,6 +100,15 @@ Finding years in prose takes guesses, which have three limits. None of them give
 - The notice's text is those paragraphs and nothing else, each under one line that lists its components.
 - No input makes the call panic or run forever. It can still run out of memory.
 
+**The layout by license,** for every call of `merge_by_license`
+
+- Fragments are split as above. Each one that isn't blank can be read whole in one section: all of its paragraphs are there, in its own order and under its component. Only their readable year lists change, and those lose no year.
+- Fragments share a section exactly when they have the same terms in the same order. The section lists just their components, each once, and gives those terms once, unchanged.
+- A fragment's consecutive credits are a block, and stay together at their place among the terms. Blocks at one place become one exactly when they're equally long and each pair of paragraphs would merge.
+- A credit names exactly the components of the blocks that became its own, and has exactly the years that they gave it, as minimal ranges. So no year comes from another block, place or section.
+- The text is those sections and nothing else, each under a line that lists its components. A paragraph has its own such line exactly when it isn't for all of them, or begins with `Components:` or `=== Components:`.
+- No input makes the call panic or run forever. It can still run out of memory.
+
 **Which text may be rewritten**
 
 - Only a readable year list is, and it has no letters in it. A paragraph with no copyright mark and no "(c)" reaches the notice word for word.
@@ -83,7 +119,7 @@ Finding years in prose takes guesses, which have three limits. None of them give
 
 **The bundle**
 
-- If `merge_bundle` returns, it has read every file that the folder's listing gave and that isn't hidden, and its notice is the `merge` of their text. So a file that can't be read never gives a partial notice.
+- If `merge_bundle` returns, it has read every file that the folder's listing gave and that isn't hidden, and its notice is the `merge` of their text. So a file that can't be read never gives a partial notice. The same goes for `merge_bundle_by_license` and `merge_by_license`.
 - No file with a NUL byte goes into a notice.
 - `left_out` has exactly the hidden files and folders that the listing gave, in order.
 - The compiler checks that no file is ever written.
@@ -92,10 +128,11 @@ Finding years in prose takes guesses, which have three limits. None of them give
 
 - Which numbers after a bare "(c)", or on or under a copyright line, do begin a list, and where a list ends. These rules are guesses about prose. The proofs can't say that a number really is a year, or that a list is the whole of a range, so a wrong guess can still change a holder's years or an address. "What to read over" has the known cases.
 - That a merged paragraph, read again as a fragment, has the same wording, lists and years.
-- That no two paragraphs have the same text. The proof leaves out two whose lists were found at different places.
-- The order of paragraphs and of components, and which names are quoted.
+- That no two paragraphs have the same text, in the layout by paragraph. The proof leaves out two whose lists were found at different places.
+- Which paragraphs are credits. The proofs take that guess as it comes.
+- The order of components, of sections, of the blocks at one place, and of paragraphs in the layout by paragraph. Also which names are quoted.
 - Listing the bundle without entering a hidden folder, naming a component by its folder, the slash after a folder that's left out, and refusing a pipe or a link that leaves the bundle or ends at a hidden file. The tests include disk faults and calls at the same time.
 
-`merge` is also compared with a plain model, on drawn fragments with several paragraphs, several holders and unreadable lists. Other tests draw ranges with any sign or short phrase between their years, and addresses after the years, and check that none changes its meaning.
+`merge` is also compared with a plain model, on drawn fragments with several paragraphs, several holders and unreadable lists. Other tests draw ranges with any sign or short phrase between their years, and addresses after the years, and check that none changes its meaning. `merge_by_license` has a model of its own, and a test that finds each drawn fragment in the text by its headings alone.
 
 **Checked at run time:** that each `YearRange` from Rust runs forward, between the years 1000 and 9999. If one doesn't, the call returns an error.
