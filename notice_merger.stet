@@ -6,6 +6,7 @@ import io
 import json
 import system
 import ./src/bundle { Fragment, read_bundle }
+import ./src/comments  // This brings in the export `as_comment`.
 import ./src/licenses {
   License, has_terms_of, merge_licenses, names_are_the_licenses, names_some_of, outline_reads_whole,
   paragraphs_in, reads_whole,

@@ -1,0 +1,88 @@
+// The notice as a comment, from the fragments to the top of a script.
+
+import /notice_merger { merge, merge_by_license }
+import /src/bundle { Fragment }
+import /src/comments { as_comment }
+
+fn fragment(component: Str, text: Str) -> Fragment { Fragment { component, text } }
+
+test "the comment holds the notice by paragraph" {
+  notice = merge([
+    fragment("a", "Copyright 2015 Ann\n\nUse freely."),
+    fragment("b", "Copyright 2016 Ann\n\nUse freely."),
+  ])
+
+  expect as_comment(notice.text) == """
+    /*!
+    Components: a, b
+    Copyright 2015-2016 Ann
+
+    Components: a, b
+    Use freely.
+    */
+
+    """
+}
+
+test "the comment holds the notice by license" {
+  notice = merge_by_license([
+    fragment("a", "Copyright 2015 Ann\n\nUse freely."),
+    fragment("b", "Keep this notice."),
+  ])
+
+  expect as_comment(notice.text) == """
+    /*!
+    === Components: a
+
+    Copyright 2015 Ann
+
+    Use freely.
+
+
+    === Components: b
+
+    Keep this notice.
+    */
+
+    """
+}
+
+test "an empty notice has no marks" {
+  fragments = [fragment("a", each("", " \n"))]
+  expect as_comment(merge(fragments).text) == ""
+  expect as_comment(merge_by_license(fragments).text) == ""
+}
+
+test "neither a fragment nor a name can end the comment, and the notice keeps both as they are" {
+  notice = merge([fragment("a*/b", "/* MIT */ alert(1)")])
+  expect as_comment(notice.text) == "/*!\nComponents: a*\\/b\n/* MIT *\\/ alert(1)\n*/\n"
+  expect notice.text == "Components: a*/b\n/* MIT */ alert(1)\n"
+}
+
+table Piece  | spelling: Str {
+  star       | "*"
+  slash      | "/"
+  end_mark   | "*/"
+  backslash  | `\`
+  line_feed  | "\n"
+  carriage   | "\r"
+  order_mark | "\u{feff}"
+  quote      | `"`
+  credit     | "© 2015"
+}
+
+fn spelled(pieces: [Piece]) -> Text { pieces.map(piece => piece.spelling).join("") }
+
+test "a script comes straight after the comment, and the comment has the whole notice" (
+  drawn: List<(List<Piece>, List<Piece>)>,
+) {
+  fragments =
+    drawn.map(((name, text)) => fragment(spelled(name), spelled(text))) + [fragment("z", "MIT")]
+  text = if each(false, true) { merge_by_license(fragments).text } else { merge(fragments).text }
+
+  // A script's engine skips to the first end mark.
+  script = as_comment(text) + "run() /* once */"
+  (comment, code) = script.cut_text("*/")
+  expect code == "\nrun() /* once */"
+  expect comment.replace(`*\/`, "*/") == "/*!\n" + text.replace(`*\/`, "*/")
+}
