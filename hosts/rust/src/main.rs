@@ -1,6 +1,6 @@
 //! Prints the merged notice of an unpacked bundle, and warns of what it left out or couldn't read.
 use std::{env, error::Error, io, io::Write, process::ExitCode};
-use stet_notice_merger::{merge_bundle, merge_bundle_by_license, stet};
+use stet_notice_merger::{as_comment, merge_bundle, merge_bundle_by_license, stet};
 
 fn warn_of_left_out(paths: &[String]) {
     for path in paths {
@@ -14,8 +14,14 @@ fn warn_of_unreadable(lists: &[String], components: &[String]) {
     }
 }
 
-async fn print_notice(folder: &str, by_license: bool) -> Result<(), Box<dyn Error>> {
-    let text = if by_license {
+#[derive(Default)]
+struct Options {
+    by_license: bool,
+    comment: bool,
+}
+
+async fn print_notice(folder: &str, options: Options) -> Result<(), Box<dyn Error>> {
+    let text = if options.by_license {
         let notice = merge_bundle_by_license(folder).await?;
         warn_of_left_out(&notice.left_out);
         for paragraph in notice.sections.iter().flat_map(|section| &section.paragraphs) {
@@ -30,6 +36,7 @@ async fn print_notice(folder: &str, by_license: bool) -> Result<(), Box<dyn Erro
         }
         notice.text
     };
+    let text = if options.comment { as_comment(&text)? } else { text };
 
     let mut output = io::stdout().lock();
     output.write_all(text.as_bytes())?;
@@ -38,15 +45,27 @@ async fn print_notice(folder: &str, by_license: bool) -> Result<(), Box<dyn Erro
 
 fn main() -> ExitCode {
     let mut arguments = env::args_os().skip(1).peekable();
-    let by_license = arguments.next_if(|argument| argument == "--by-license").is_some();
+    let mut options = Options::default();
+    while let Some(argument) = arguments.peek() {
+        match argument.to_str() {
+            Some("--by-license") if !options.by_license => options.by_license = true,
+            Some("--comment") if !options.comment => options.comment = true,
+            _ => break,
+        }
+        arguments.next();
+    }
+
     let rest: Vec<_> = arguments.map(|argument| argument.into_string()).collect();
     let [Ok(folder)] = rest.as_slice() else {
-        eprintln!("usage: merge-notices [--by-license] FOLDER, where the folder's name is UTF-8");
+        eprintln!(
+            "usage: merge-notices [--by-license] [--comment] FOLDER, \
+             where the folder's name is UTF-8"
+        );
         return ExitCode::from(2);
     };
 
     // Any executor will do. The crate has this one for programs that have none.
-    match stet::block_on(print_notice(folder, by_license)) {
+    match stet::block_on(print_notice(folder, options)) {
         Ok(()) => ExitCode::SUCCESS,
         Err(error) => {
             eprintln!("error: {error}");

@@ -120,13 +120,101 @@ fn by_license_it_warns_of_a_hidden_file_and_refuses_a_nul() {
 }
 
 #[test]
-fn it_prints_its_usage_unless_one_folder_follows_the_option() {
+fn it_prints_the_notice_as_a_comment() {
+    let bundle = Bundle::new("comment");
+    bundle.add("a/LICENSE", "Copyright 2015 Ann\n\nUse freely.");
+    bundle.add("b/LICENSE", "Copyright 2016 Ann\n\nUse freely.");
+    let output = run(&["--comment", bundle.0.to_str().unwrap()]);
+    assert_eq!(output.status.code(), Some(0));
+    assert_eq!(
+        String::from_utf8(output.stdout).unwrap(),
+        "/*!\nComponents: a, b\nCopyright 2015-2016 Ann\n\nComponents: a, b\nUse freely.\n*/\n"
+    );
+    assert_eq!(output.stderr, b"");
+}
+
+#[test]
+fn it_takes_its_options_in_either_order() {
+    let bundle = Bundle::new("comment_by_license");
+    bundle.add("a/LICENSE", "Copyright 2015 Ann\n\nUse freely.");
+    bundle.add("b/LICENSE", "Keep this notice.");
+    for [first, second] in [["--by-license", "--comment"], ["--comment", "--by-license"]] {
+        let output = run(&[first, second, bundle.0.to_str().unwrap()]);
+        assert_eq!(output.status.code(), Some(0));
+        assert_eq!(
+            String::from_utf8(output.stdout).unwrap(),
+            "/*!\n=== Components: a\n\nCopyright 2015 Ann\n\nUse freely.\n\n\n\
+             === Components: b\n\nKeep this notice.\n*/\n"
+        );
+    }
+}
+
+#[test]
+fn warnings_stay_out_of_the_comment() {
+    let bundle = Bundle::new("comment_with_warnings");
+    bundle.add("a/LICENSE", "© 2015-present Acme");
+    bundle.add(".env", "not for the notice");
+    let output = run(&["--comment", bundle.0.to_str().unwrap()]);
+    assert_eq!(output.status.code(), Some(0));
+    assert_eq!(output.stdout, "/*!\nComponents: a\n© 2015-present Acme\n*/\n".as_bytes());
+    assert_eq!(
+        String::from_utf8(output.stderr).unwrap(),
+        "warning: left out \".env\", which is hidden\n\
+         warning: kept \"2015-present\" as it is, in [\"a\"]\n"
+    );
+}
+
+#[test]
+fn it_prints_no_marks_for_an_empty_notice_or_a_failed_call() {
+    for options in [&["--comment"][..], &["--comment", "--by-license"]] {
+        let bundle = Bundle::new("no_comment");
+        let arguments = [options, &[bundle.0.to_str().unwrap()]].concat();
+        bundle.add("a/LICENSE", "");
+        let output = run(&arguments);
+        assert_eq!(output.status.code(), Some(0));
+        assert_eq!(output.stdout, b"");
+
+        bundle.add("a/LICENSE", "Use freely.");
+        bundle.add("b/LICENSE", "M\0IT");
+        let output = run(&arguments);
+        assert_eq!(output.status.code(), Some(1));
+        assert_eq!(output.stdout, b"");
+        assert!(String::from_utf8(output.stderr).unwrap().contains("/b/LICENSE\": "));
+    }
+}
+
+#[test]
+fn neither_a_file_nor_a_folders_path_can_end_the_comment() {
+    let bundle = Bundle::new("end_marks");
+    bundle.add("a*/b/LICENSE", "/* MIT */");
+    let folder = bundle.0.to_str().unwrap();
+    assert_eq!(run(&["--comment", folder]).stdout, b"/*!\nComponents: a*\\/b\n/* MIT *\\/\n*/\n");
+    assert_eq!(run(&[folder]).stdout, b"Components: a*/b\n/* MIT */\n");
+    assert_eq!(
+        run(&["--by-license", "--comment", folder]).stdout,
+        b"/*!\n=== Components: a*\\/b\n\n/* MIT *\\/\n*/\n"
+    );
+    assert_eq!(run(&["--by-license", folder]).stdout, b"=== Components: a*/b\n\n/* MIT */\n");
+}
+
+#[test]
+fn it_prints_its_usage_unless_one_folder_follows_the_options() {
     let folder = "../../examples/bundle";
-    for arguments in [&["--by-license"][..], &[folder, "--by-license"], &["--by-license", "a", "b"]]
-    {
+    for arguments in [
+        &["--by-license"][..],
+        &[folder, "--by-license"],
+        &["--by-license", "a", "b"],
+        &["--comment"],
+        &["--comment", "--by-license"],
+        &["--by-license", "--comment"],
+        &[folder, "--comment"],
+        &["--comment", "--comment", folder],
+    ] {
         let output = run(arguments);
         assert_eq!(output.status.code(), Some(2));
         assert_eq!(output.stdout, b"");
-        assert!(output.stderr.starts_with(b"usage: merge-notices [--by-license] FOLDER"));
+        assert!(output
+            .stderr
+            .starts_with(b"usage: merge-notices [--by-license] [--comment] FOLDER"));
     }
 }

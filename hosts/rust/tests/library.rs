@@ -204,3 +204,11 @@ fn a_huge_number_of_sections_blocks_or_credits_is_laid_out() {
     let notice = merge_by_license(&[Fragment { component: "a".into(), text: text.clone() }]);
     assert!(notice.unwrap().text == format!("=== Components: a\n\n{}\n", text.trim_end()));
 }
+
+#[test]
+fn a_huge_notice_full_of_end_marks_becomes_one_comment() {
+    let count = 2_000_000;
+    let notice = merge(&[Fragment { component: "a".into(), text: "*/".repeat(count) }]).unwrap();
+    let expected = format!("/*!\nComponents: a\n{}\n*/\n", r"*\/".repeat(count));
+    assert!(as_comment(&notice.text).unwrap() == expected);
+}
