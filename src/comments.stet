@@ -40,6 +40,5 @@ proof fn no_end_mark_is_left(text: [u8]) {
   claim every at in 0..respelled.size { not has_end_mark_at(respelled, at) }
   claim respelled.last() == text.last()
 
-  prove every at in 0..text.size { has_end_mark_at(text, at) == appears_at(text, "*/", at) }
   if text.find_bytes("*/") is some(at) { no_end_mark_is_left(text[at + 2..]) }
 }
