@@ -1,6 +1,6 @@
 # Notice Fragment Year Merger
 
-A library for Rust programs. It reads components' notice fragments from an unpacked bundle, and merges the paragraphs that differ only in their copyright years. Each holder's years become the shortest sorted list, and each paragraph lists the components that it came from. The notice is laid out by paragraph or by license.
+A library for Rust programs. It reads components' notice fragments from an unpacked bundle, and merges the paragraphs that differ only in their copyright years. Each holder's years become the shortest sorted list, and each paragraph lists the components that it came from. The notice is laid out by paragraph or by license, and can be had as a comment for the top of a script.
 
 ## Try it
 
@@ -39,6 +39,21 @@ With `--by-license` before the folder, it prints:
 
 **Choose by paragraph to see each paragraph just once,** with a holder's years combined across all the licenses that credit them in the same words. Each paragraph comes where it first appears, so licenses that share a paragraph are torn apart.
 
+## The notice as a comment
+
+For a product that ships as one minified script, put `--comment` before the folder, with or without `--by-license`. From Rust, call `as_comment(&notice.text)?` on a notice in either layout. Minifiers keep a comment that begins like this:
+
+    /*!
+    Components: a
+    Copyright 2015 Ann
+    */
+
+An empty notice gives an empty text, with no marks.
+
+**Each `*/` in the notice is spelled `*\/` in the comment,** with no warning, since it would end the comment and the rest would run as code. Nothing else is respelled, and the notice's own `text`, paragraphs and sections stay as they are.
+
+If the script begins with a `#!` line, that has to stay first. The comment is for a script file, so a `</script>` in it isn't escaped for pasting into HTML.
+
 ## Call it
 
 Add `stet_notice_merger = { path = "dist/rust" }` to your dependencies.
@@ -59,6 +74,7 @@ fn main() -> Result<(), Box<dyn std::error::Error>> {
 | `merge_bundle(folder)` | Reads a bundle and returns its `Notice`. It's async and runs on any executor, but holds its thread while it reads and merges. |
 | `merge(fragments)` | Does the same for fragments that you've picked and named yourself, and takes their text as it is. |
 | `merge_bundle_by_license(folder)`, `merge_by_license(fragments)` | Do the same as those two, but return a `NoticeByLicense`. |
+| `as_comment(text)` | Returns a notice's `text`, in either layout, as a comment for the top of a script. |
 | `read_years`, `merge_years`, `format_years` | Read, merge and write a year list on its own. |
 
 A `Notice` has the whole `text`, and its `paragraphs`, each with its `text`, `components` and `unreadable_years`. It also has `left_out`, which is empty for `merge`.
@@ -109,7 +125,13 @@ The layout by license also guesses which paragraphs are credits: those that have
 - The text is those sections and nothing else, each under a line that lists its components. A paragraph has its own such line exactly when it isn't for all of them, or begins with `Components:` or `=== Components:`.
 - No input makes the call panic or run forever. It can still run out of memory.
 
-**Which text may be rewritten**
+**The comment,** for every call of `as_comment`
+
+- It's empty exactly when the text is. Otherwise it begins with a line `/*!`, ends with a line `*/`, and has no other `*/`. So all of it is one comment, whatever the fragments and their names hold.
+- Between those lines is the whole text, with each `*/` spelled `*\/` and a line break at its end if it had none. Nothing else is added, lost or changed.
+- No input makes the call panic or run forever. It can still run out of memory.
+
+**Which text a merge may rewrite**
 
 - Only a readable year list is, and it has no letters in it. A paragraph with no copyright mark and no "(c)" reaches the notice word for word.
 - Lists begin and end just where they would if each no-break space (U+00A0 or U+202F) were a plain one. The rules below count it as one.
@@ -129,6 +151,7 @@ The layout by license also guesses which paragraphs are credits: those that have
 - Which numbers after a bare "(c)", or on or under a copyright line, do begin a list, and where a list ends. These rules are guesses about prose. The proofs can't say that a number really is a year, or that a list is the whole of a range, so a wrong guess can still change a holder's years or an address. "What to read over" has the known cases.
 - That a merged paragraph, read again as a fragment, has the same wording, lists and years.
 - That no two paragraphs have the same text, in the layout by paragraph. The proof leaves out two whose lists were found at different places.
+- The small caller's options, warnings and exit codes.
 - Which paragraphs are credits. The proofs take that guess as it comes.
 - The order of components, of sections, of the blocks at one place, and of paragraphs in the layout by paragraph. Also which names are quoted.
 - Listing the bundle without entering a hidden folder, naming a component by its folder, the slash after a folder that's left out, and refusing a pipe or a link that leaves the bundle or ends at a hidden file. The tests include disk faults and calls at the same time.
