@@ -87,9 +87,10 @@ A `NoticeByLicense` has the whole `text`, `left_out` and its `sections`, each wi
 
 ## What to read over
 
-Finding years in prose takes guesses, which have three limits. None of them gives a warning.
+Finding years in prose takes guesses, which have four limits. None of them gives a warning.
 
-- **A number in a year's place is taken for a year,** unless it's over a century from the rest of its list. `Copyright 2015, 2000 Main Street` becomes `Copyright 2000, 2015 Main Street`.
+- **A number in a year's place is taken for a year.** `Copyright 2015, 2000 Main Street` becomes `Copyright 2000, 2015 Main Street`. A list that spans over a century is kept as it is, unless it's in order and spelled as the notice would spell it, as in `2015, 3000 Main Street`.
+- **A range in unusual wording may lose years.** `2010 &ndash; 2020` and `2015 &ndash; 2020` become `2010, 2015 &ndash; 2020`. REVIEWS.md has more cases.
 - **A sign that stands alone after the years only sets the holder off,** and doesn't leave a range open. `© 2010 - Acme` and `© 2015 - Acme` become `© 2010, 2015 - Acme`.
 - **Years are looked for only in a few places.** Anywhere else they're ordinary text, so `(c) IBM Corp. 2012` and `(c) IBM Corp. 2013` stay two paragraphs.
 
@@ -100,18 +101,22 @@ The layout by license also guesses which paragraphs are credits: those that have
 
 ## What's proved
 
+The proofs are about the year lists that the library finds. They can't say that a number really is a year, whose year it is, or that a list is the whole of a range. So a wrong guess can still change a holder's years or an address, as "What to read over" shows.
+
 **Years**
 
 - Merging years adds none and loses none. The ranges ascend, never overlap or touch, and hold each run of consecutive years whole. No list of the same years is shorter.
-- Reading a formatted list gives back the same ranges. The reader accepts exactly the lists of four-digit years and forward ranges with commas between them, and returns the years that they spell. A range's dash has to be on its first year's line.
+- Reading a formatted list gives back the same ranges. `read_years` accepts exactly the lists of four-digit years and forward ranges with commas between them, and returns the years that they spell. A range's dash has to be on its first year's line.
 
 **From the fragments to the notice,** for every call of `merge`
 
 - A fragment is split at its blank lines. No other line is lost, repeated or moved, and none is changed, apart from its line ending and any byte order marks at its start.
 - Every paragraph of every fragment goes into exactly one paragraph of the notice. That one lists exactly the components that it came from, each once.
-- Paragraphs merge exactly when their text matches outside the year lists that were found, and that text is never changed. The exception is one with an unreadable list, which also needs the same unreadable lists, and the same years in each readable one. It never gains a year, keeps that list verbatim and reports it in `unreadable_years`.
-- No two paragraphs have both the same wording and the same lists.
-- A list that was found is unreadable only if the reader refuses it, or if it spans over a century and is out of order or not spelled as the notice would spell it.
+- A paragraph's wording, which is its text outside the year lists, is never changed.
+- Paragraphs whose lists are all readable merge exactly when they have the same wording.
+- A paragraph with an unreadable list merges just with those that have the same wording, the same unreadable lists, and the same years in each readable one. So it never gains a year. The unreadable list is kept verbatim, and reported in `unreadable_years`.
+- No two paragraphs of the notice have both the same wording and the same lists.
+- A list is unreadable only if `read_years` refuses it, or if it spans over a century and is out of order or not spelled as the notice would spell it.
 - Each readable list has exactly the years that the fragments had at that place in that paragraph, as minimal ranges.
 - The notice's text is those paragraphs and nothing else, each under one line that lists its components.
 - No input makes the call panic or run forever. It can still run out of memory.
@@ -120,8 +125,8 @@ The layout by license also guesses which paragraphs are credits: those that have
 
 - Fragments are split as above. Each one that isn't blank can be read whole in one section: all of its paragraphs are there, in its own order and under its component. Only their readable year lists change, and those lose no year.
 - Fragments share a section exactly when they have the same terms in the same order. The section lists just their components, each once, and gives those terms once, unchanged.
-- A fragment's consecutive credits are a block, and stay together at their place among the terms. Blocks at one place become one exactly when they're equally long and each pair of paragraphs would merge.
-- A credit names exactly the components of the blocks that became its own, and has exactly the years that they gave it, as minimal ranges. So no year comes from another block, place or section.
+- Credits that follow one another in a fragment are a block, and stay together at their place among the terms. Two blocks at one place become one exactly when they have the same number of paragraphs, and each would merge with its counterpart.
+- A credit has exactly the components and years of the blocks that it was merged from, with the years as minimal ranges. So no year comes from another block, place or section.
 - The text is those sections and nothing else, each under a line that lists its components. A paragraph has its own such line exactly when it isn't for all of them, or begins with `Components:` or `=== Components:`.
 - No input makes the call panic or run forever. It can still run out of memory.
 
@@ -133,28 +138,31 @@ The layout by license also guesses which paragraphs are credits: those that have
 
 **Which text a merge may rewrite**
 
-- Only a readable year list is, and it has no letters in it. A paragraph with no copyright mark and no "(c)" reaches the notice word for word.
+- Only readable year lists are rewritten, and they have no letters in them. A paragraph reaches the notice word for word if it has no "(c)" and no mark, such as "Copyright" or ©.
 - Lists begin and end just where they would if each no-break space (U+00A0 or U+202F) were a plain one. The rules below count it as one.
 - A list begins with four digits, never cuts a number or a character in two, and takes in no ASCII spacing after it.
 - A list begins straight after a mark. If it begins with 19 or 20, it may instead follow a bare "(c)", be the first number on a copyright line, or start a line that's indented further than an earlier copyright line. No other number begins one.
-- Four digits straight after a mark, such as "Copyright" or ©, are always in a list. That doesn't cover a bare "(c)".
+- Four digits straight after a mark are always in a list. That doesn't cover a bare "(c)".
 
-**The bundle**
+**The bundle,** in either layout
 
-- If `merge_bundle` returns, it has read every file that the folder's listing gave and that isn't hidden, and its notice is the `merge` of their text. So a file that can't be read never gives a partial notice. The same goes for `merge_bundle_by_license` and `merge_by_license`.
+These rules are about the files and folders that were found. Finding all of them is only tested.
+
+- Every file that isn't hidden is read and merged as above, or else the call fails. None is skipped because it can't be read.
 - No file with a NUL byte goes into a notice.
-- `left_out` has exactly the hidden files and folders that the listing gave, in order.
+- `left_out` has exactly the hidden files and folders, in order.
 - The compiler checks that no file is ever written.
 
 ## What's only tested
 
-- Which numbers after a bare "(c)", or on or under a copyright line, do begin a list, and where a list ends. These rules are guesses about prose. The proofs can't say that a number really is a year, or that a list is the whole of a range, so a wrong guess can still change a holder's years or an address. "What to read over" has the known cases.
+- Which numbers after a bare "(c)", or on or under a copyright line, do begin a list, and where a list ends.
 - That a merged paragraph, read again as a fragment, has the same wording, lists and years.
 - That no two paragraphs have the same text, in the layout by paragraph. The proof leaves out two whose lists were found at different places.
 - The small caller's options, warnings and exit codes.
 - Which paragraphs are credits. The proofs take that guess as it comes.
 - The order of components, of sections, of the blocks at one place, and of paragraphs in the layout by paragraph. Also which names are quoted.
-- Listing the bundle without entering a hidden folder, naming a component by its folder, the slash after a folder that's left out, and refusing a pipe or a link that leaves the bundle or ends at a hidden file. The tests include disk faults and calls at the same time.
+- Finding every file in the bundle without entering a hidden folder, naming a component by its folder, and spelling the paths in `left_out`. The tests include disk faults and calls at the same time.
+- Refusing a pipe, or a link that leaves the bundle or ends at a hidden file. So it isn't proved that a hidden file's text stays out of the notice. It can get in by a hard link, or by a link that's made during the call (REVIEWS.md).
 
 `merge` is also compared with a plain model, on drawn fragments with several paragraphs, several holders and unreadable lists. Other tests draw ranges with any sign or short phrase between their years, and addresses after the years, and check that none changes its meaning. `merge_by_license` has a model of its own, and a test that finds each drawn fragment in the text by its headings alone.
 
