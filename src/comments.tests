@@ -1,10 +1,13 @@
 test as_comment {
-  ""          => ""
-  "MIT\n"     => "/*!\nMIT\n*/\n"
-  "MIT"       => "/*!\nMIT\n*/\n"
-  "*"         => "/*!\n*\n*/\n"
-  "/* a */\n" => "/*!\n/* a *\\/\n*/\n"
-  "**/*//\n"  => "/*!\n**\\/*\\//\n*/\n"
+  ""             => ""
+  "MIT\n"        => "/*!\nMIT\n*/\n"
+  "MIT"          => "/*!\nMIT\n*/\n"
+  "*"            => "/*!\n*\n*/\n"
+  "/* a */\n"    => "//! /* a */\n"
+  "**/*//\n"     => "//! **/*//\n"
+  "*/"           => "//! */\n"
+  "\n*/\n \n\n"  => "//!\n//! */\n//!  \n//!\n"
+  "\u{feff}*/\n" => "//! \u{feff}*/\n"
 }
 
 test "what only looks like the end of a comment is left as it is" {

@@ -55,8 +55,15 @@ test "an empty notice has no marks" {
 
 test "neither a fragment nor a name can end the comment, and the notice keeps both as they are" {
   notice = merge([fragment("a*/b", "/* MIT */ alert(1)")])
-  expect as_comment(notice.text) == "/*!\nComponents: a*\\/b\n/* MIT *\\/ alert(1)\n*/\n"
+  expect as_comment(notice.text) == "//! Components: a*/b\n//! /* MIT */ alert(1)\n"
   expect notice.text == "Components: a*/b\n/* MIT */ alert(1)\n"
+}
+
+test "a notice with no end mark is a block comment, whatever else it holds" {
+  fragments = [fragment("a", each(`a*\/b`, "y\u{2028}z", "y\rz"))]
+  text = if each(false, true) { merge_by_license(fragments).text } else { merge(fragments).text }
+  expect text.contains(fragments[0].text)
+  expect as_comment(text) == "/*!\n{text}*/\n"
 }
 
 table Piece  | spelling: Str {

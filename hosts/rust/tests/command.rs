@@ -184,17 +184,64 @@ fn it_prints_no_marks_for_an_empty_notice_or_a_failed_call() {
 }
 
 #[test]
-fn neither_a_file_nor_a_folders_path_can_end_the_comment() {
-    let bundle = Bundle::new("end_marks");
-    bundle.add("a*/b/LICENSE", "/* MIT */");
-    let folder = bundle.0.to_str().unwrap();
-    assert_eq!(run(&["--comment", folder]).stdout, b"/*!\nComponents: a*\\/b\n/* MIT *\\/\n*/\n");
-    assert_eq!(run(&[folder]).stdout, b"Components: a*/b\n/* MIT */\n");
+fn a_notice_with_an_end_mark_is_given_as_line_comments() {
+    let bundle = Bundle::new("line_comments");
+    bundle.add("a/LICENSE", "Files: src/*/x.c\nCopyright 2015 Ann");
+    bundle.add("b/LICENSE", "Files: src/*/x.c\nCopyright 2016 Ann\n\nUse freely.");
+    let output = run(&["--comment", bundle.0.to_str().unwrap()]);
+    assert_eq!(output.status.code(), Some(0));
     assert_eq!(
-        run(&["--by-license", "--comment", folder]).stdout,
-        b"/*!\n=== Components: a*\\/b\n\n/* MIT *\\/\n*/\n"
+        String::from_utf8(output.stdout).unwrap(),
+        "//! Components: a, b\n//! Files: src/*/x.c\n//! Copyright 2015-2016 Ann\n//!\n\
+         //! Components: b\n//! Use freely.\n"
     );
-    assert_eq!(run(&["--by-license", folder]).stdout, b"=== Components: a*/b\n\n/* MIT */\n");
+    assert_eq!(output.stderr, b"");
+}
+
+#[test]
+fn neither_a_file_nor_a_folders_path_can_end_the_comment() {
+    for text in ["/* MIT */", "Use freely."] {
+        let bundle = Bundle::new("end_marks");
+        bundle.add("a*/b/LICENSE", text);
+        let printed = |options: &[&str]| {
+            let output = run(&[options, &[bundle.0.to_str().unwrap()]].concat());
+            String::from_utf8(output.stdout).unwrap()
+        };
+        assert_eq!(printed(&["--comment"]), format!("//! Components: a*/b\n//! {text}\n"));
+        assert_eq!(printed(&[]), format!("Components: a*/b\n{text}\n"));
+        assert_eq!(
+            printed(&["--by-license", "--comment"]),
+            format!("//! === Components: a*/b\n//!\n//! {text}\n")
+        );
+        assert_eq!(printed(&["--by-license"]), format!("=== Components: a*/b\n\n{text}\n"));
+    }
+}
+
+#[test]
+fn it_prints_no_comment_if_neither_kind_can_hold_the_notice() {
+    for (layout, heading) in
+        [(&[][..], "Components: a\n"), (&["--by-license"], "=== Components: a\n\n")]
+    {
+        let bundle = Bundle::new("line_ends");
+        let plain = [layout, &[bundle.0.to_str().unwrap()]].concat();
+        let comment = [&["--comment"][..], &plain].concat();
+        for line_end in ["\r", "\u{2028}", "\u{2029}"] {
+            bundle.add("a/LICENSE", format!("x */ y{line_end}z"));
+            let output = run(&comment);
+            assert_eq!(output.status.code(), Some(1));
+            assert_eq!(output.stdout, b"");
+            assert!(String::from_utf8(output.stderr).unwrap().contains("would end a line comment"));
+
+            let output = run(&plain);
+            assert_eq!(output.status.code(), Some(0));
+            assert_eq!(output.stdout, format!("{heading}x */ y{line_end}z\n").as_bytes());
+        }
+
+        bundle.add("a/LICENSE", "x */ y\r\nz");
+        let output = run(&comment);
+        assert_eq!(output.status.code(), Some(0));
+        assert!(output.stdout.ends_with(b"\n//! x */ y\n//! z\n"));
+    }
 }
 
 #[test]

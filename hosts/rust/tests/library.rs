@@ -206,9 +206,9 @@ fn a_huge_number_of_sections_blocks_or_credits_is_laid_out() {
 }
 
 #[test]
-fn a_huge_notice_full_of_end_marks_becomes_one_comment() {
+fn a_huge_notice_full_of_end_marks_becomes_line_comments() {
     let count = 2_000_000;
-    let notice = merge(&[Fragment { component: "a".into(), text: "*/".repeat(count) }]).unwrap();
-    let expected = format!("/*!\nComponents: a\n{}\n*/\n", r"*\/".repeat(count));
+    let notice = merge(&[Fragment { component: "a".into(), text: "*/\n".repeat(count) }]).unwrap();
+    let expected = format!("//! Components: a\n{}", "//! */\n".repeat(count));
     assert!(as_comment(&notice.text).unwrap() == expected);
 }
