@@ -1,7 +1,7 @@
 # Notes
 
 ## Open questions about the spec
-- **Is `*\/` the right way to spell a notice's `*/` in a comment?** The ticket doesn't mention `*/`, which would end the comment early and run the rest of the notice as code (rule 13). The comment puts a backslash between the two, so there it differs from the notice by one character. Rules 3, 5, 9 and 11 are taken to be about the notice itself, whose text, paragraphs and sections keep the `*/`. If they're meant for the comment's spelling too, such a notice has to be refused instead. That would stop most large bundles, since 99 of 703 real Debian copyright files have a `*/`.
+None.
 
 ## Rules that must always hold
 1. A holder's merged years are exactly the years that the merged paragraphs gave that holder. None is added or lost.
@@ -16,7 +16,7 @@
 10. A link to a hidden file, such as `a/LICENSE -> ../.env`, fails the call.
 11. In the layout by license, every fragment can be read whole in one section. All of its paragraphs are there, in its own order, under its component, and changed only in their readable year lists.
 12. In the layout by license, a paragraph names only components that have it at that place, and has exactly the years that its merged blocks gave. Years are never combined across blocks that stay apart, or across sections.
-13. A notice that's given as a comment is all comment, whatever its fragments and its components' names hold. A script that it's put above does just what it did before.
+13. A notice that's given as a comment is all comment, whatever its fragments and its components' names hold. A script that it's put above does just what it did before. Taking off the comment's marks gives back the notice's text, byte for byte.
 
 ## Other rules
 - Every file that isn't hidden is a fragment, whatever its name. A tool whose bundle also holds code can pick the files itself, and call `merge`.
@@ -52,7 +52,7 @@
   - A paragraph has its own `Components:` line only if it isn't for all of its section's components, in whatever order, or if its very first characters are `Components:` or `=== Components:`.
   - The small caller warns of an unreadable list for each paragraph that shows it, so one that's in two sections gives two warnings.
 - In the notice as a comment:
-  - The comment is a line `/*!`, the notice's text in either layout, and a line `*/`, which ends with one line break. An empty notice gives an empty text, with no marks.
-  - Each `*/` in the notice's text is spelled `*\/`, even in a component's name, and gives no warning. Nothing else is respelled, not even a `*\/` that was already there.
+  - With no `*/` in the notice, the comment is a line `/*!`, the notice's text in either layout, and a line `*/`, which ends with one line break.
+  - With a `*/` anywhere, even in a component's name, each line comes after `//!` and one space, and an empty line becomes `//!`. The last ends with a line break, and there's no warning.
   - A text that's handed to `as_comment` with no line break at its end is given one.
   - The small caller takes `--comment` and `--by-license` before the folder, in either order and each at most once. Warnings never go into the comment.

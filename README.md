@@ -50,7 +50,15 @@ For a product that ships as one minified script, put `--comment` before the fold
 
 An empty notice gives an empty text, with no marks.
 
-**Each `*/` in the notice is spelled `*\/` in the comment,** with no warning, since it would end the comment and the rest would run as code. Nothing else is respelled, and the notice's own `text`, paragraphs and sections stay as they are.
+**A notice with `*/` anywhere in it is given as line comments,** since that would end a block comment and the rest would run as code. Either way, the notice's text is unchanged:
+
+    //! Components: a
+    //! Files: src/*/x.c
+    //!
+    //! Components: b
+    //! Use freely.
+
+If such a notice also has a CR, U+2028 or U+2029, which would end a line comment, the call fails with `NoCommentFits`. A CR at the end of a fragment's line is no trouble, since it never reaches the notice.
 
 If the script begins with a `#!` line, that has to stay first. The comment is for a script file, so a `</script>` in it isn't escaped for pasting into HTML.
 
@@ -132,8 +140,9 @@ The proofs are about the year lists that the library finds. They can't say that 
 
 **The comment,** for every call of `as_comment`
 
-- It's empty exactly when the text is. Otherwise it begins with a line `/*!`, ends with a line `*/`, and has no other `*/`. So all of it is one comment, whatever the fragments and their names hold.
-- Between those lines is the whole text, with each `*/` spelled `*\/` and a line break at its end if it had none. Nothing else is added, lost or changed.
+- It fails exactly when the text has both a `*/` and a CR, U+2028 or U+2029. Otherwise the comment is empty exactly when the text is.
+- All of it is comment, whatever the fragments and their names hold. If the text has no `*/`, it begins with a line `/*!`, ends with a line `*/`, and has no other `*/`. If the text has one, every line begins with `//!`, ends with a line break, and has nothing else that would end it.
+- Taking off the marks gives back the text, byte for byte, with a line break at its end if it had none.
 - No input makes the call panic or run forever. It can still run out of memory.
 
 **Which text a merge may rewrite**

@@ -1,5 +1,7 @@
 // Puts a notice in a comment, for the top of a script.
 
+part proofs/comments
+
 spec fn has_end_mark_at(text: [u8], at: Int) -> Bool {
   0 <= at < text.size - 1 and text[at] == '*' and text[at + 1] == '/'
 }
@@ -29,28 +31,31 @@ spec fn without_marks(comment: [u8]) -> [u8] {
   lines.map(line => line[min(4, line.size)..]).join("\n") + "\n"
 }
 
-// Returns a notice's text, in either layout, as a comment that minifiers keep. Each `*/` in it is
-// spelled `*\/`, or it would end the comment. An empty text stays empty.
-export fn as_comment(text: Str) -> Text {
-  claim result.is_empty() == text.is_empty()
+// The text has something that would end each kind of comment.
+pub data NoCommentFits {}
 
-  // It's all one comment, which nothing ends before its last line.
-  claim if not text.is_empty() {
-    result.starts_with("/*!\n")
-      and result.ends_with("\n*/\n")
-      and every at in 0..result.size - 3 { not has_end_mark_at(result, at) }
+NoCommentFits is Shown {
+  fn text(self) -> Text {
+    "the notice can't be a comment: its */ would end a block comment, "
+      + "and its CR, U+2028 or U+2029 would end a line comment"
+  }
+}
+
+// Returns a notice's text, in either layout, as a comment that minifiers keep. That's one block
+// comment, or line comments if the text has a `*/`. An empty text stays empty.
+export fn as_comment(text: Str) -> Text fails NoCommentFits {
+  claim fails == (text.contains("*/") and has_other_line_end(text))
+  claim if succeeds { result.is_empty() == text.is_empty() }
+
+  // It's all comment.
+  claim if succeeds and not text.is_empty() {
+    if text.contains("*/") { is_line_comments(result) } else { is_block_comment(result) }
   }
 
   // Taking off its marks gives the text back, with a line break at its end if it had none.
   claim if succeeds and not text.is_empty() {
-    (is_block_comment(result) or is_line_comments(result))
-      and without_marks(result) == if text.ends_with("\n") { text.bytes } else { text.bytes + "\n" }
+    without_marks(result) == if text.ends_with("\n") { text.bytes } else { text.bytes + "\n" }
   }
-
-  // The whole text is in it, and only an end mark is respelled.
-  spec closing = if text.ends_with("\n") { "*/\n" } else { "\n*/\n" }
-  claim text.is_empty() or result == "/*!\n" + text.bytes.replace("*/", `*\/`) + closing
-  claim text.is_empty() or text.contains("*/") or result == "/*!\n" + text + closing
 
   // No text can make the call crash or hang.
   claim never panics
@@ -58,18 +63,49 @@ export fn as_comment(text: Str) -> Text {
 
   if text.is_empty() { return "" }
 
-  proof no_end_mark_is_left(text)
-  line_break = if text.ends_with("\n") { "" } else { "\n" }
-  "/*!\n{text.replace("*/", `*\/`)}{line_break}*/\n"
+  body = text.trim_suffix("\n")
+  proof a_part_has_no_more(text, body, "*/")
+  if not text.contains("*/") { return block_comment(body) }
+  if text.has('\r') or text.contains("\u{2028}") or text.contains("\u{2029}") {
+    fail NoCommentFits {}
+  }
+
+  proof a_part_has_no_more(text, body, "\u{2028}")
+  proof a_part_has_no_more(text, body, "\u{2029}")
+  line_comments(body)
 }
 
-// Respelling one end mark never makes another, as taking one out of `**//` would.
-proof fn no_end_mark_is_left(text: [u8]) {
-  decreases text.size
+fn block_comment(body: Str) -> Text {
+  claim if not body.contains("*/") {
+    is_block_comment(result) and without_marks(result) == body.bytes + "\n"
+  }
 
-  spec respelled = text.replace("*/", `*\/`)
-  claim every at in 0..respelled.size { not has_end_mark_at(respelled, at) }
-  claim respelled.last() == text.last()
+  prove every at in 0..body.size {
+    if has_end_mark_at(body, at) { appears_at(body, "*/", at) }
+  }
 
-  if text.find_bytes("*/") is some(at) { no_end_mark_is_left(text[at + 2..]) }
+  "/*!\n{body}\n*/\n"
+}
+
+fn line_comments(body: Str) -> Text {
+  claim if not has_other_line_end(body) { is_line_comments(result) }
+  claim without_marks(result) == body.bytes + "\n"
+
+  lines = body.split('\n').list()
+  marked = lines.map(line => line_comment(line))
+  proof parts_rejoin(body, lines, "\n")
+  proof lines_have_no_more(body)
+  prove every line in marked { not line.has('\n') }
+  prove marked.join("\n").bytes.parts('\n') == marked
+  prove marked.map(line => line.bytes[min(4, line.size)..]) == lines
+  marked.join("\n") + "\n"
+}
+
+fn line_comment(line: Str) -> Text {
+  claim result == "//!" or (result.starts_with("//! ") and result.size > 4)
+  claim result.bytes[min(4, result.size)..] == line
+  claim if not line.has('\n') { not result.has('\n') }
+  claim if not has_other_line_end(line) { not has_other_line_end(result) }
+
+  if line.is_empty() { "//!" } else { "//! {line}" }
 }

@@ -2,7 +2,7 @@
 
 import /notice_merger { merge, merge_by_license }
 import /src/bundle { Fragment }
-import /src/comments { as_comment }
+import /src/comments { NoCommentFits, as_comment }
 
 fn fragment(component: Str, text: Str) -> Fragment { Fragment { component, text } }
 
@@ -108,6 +108,9 @@ test "a script comes straight after the comment, and the comment has the notice 
   fragments =
     drawn.map(((name, text)) => fragment(spelled(name), spelled(text))) + [fragment("z", "MIT")]
   text = if each(false, true) { merge_by_license(fragments).text } else { merge(fragments).text }
-  if text.contains("*/") and (text.has('\r') or text.contains("\u{2028}")) { return }
-  expect read_comment(as_comment(text) + "run() /* once */") == (text, "run() /* once */")
+  if text.contains("*/") and (text.has('\r') or text.contains("\u{2028}")) {
+    expect as_comment(text) fails NoCommentFits {}
+  } else {
+    expect read_comment(as_comment(text) + "run() /* once */") == (text, "run() /* once */")
+  }
 }
