@@ -2,7 +2,7 @@
 // and check that text which is easy to misread never changes its meaning in the notice.
 
 import unicode
-import /notice_merger { merge }
+import /notice_merger { merge, merge_by_license }
 import /src/bundle { Fragment }
 
 fn merged(texts: [Text]) -> List<Text> {
@@ -76,6 +76,63 @@ test "whatever short phrase links two years on a line, the range stays whole" (p
 test "a range that's left open isn't merged as a single year" {
   rest = each(" - YYYY", " - $\{YEAR}", " - Present-day", "\n- Present", " ff.", " and following")
   expect_kept_apart(places[each(0..places.size)], rest)
+}
+
+// Merges a text with its copy that has 2015 for 2010. Returns each paragraph's text and unreadable
+// lists, which are the same in both layouts.
+fn merged_pair(text: Str) -> List<(Text, List<Text>)> {
+  fragments = [
+    Fragment { component: "a", text },
+    Fragment { component: "b", text: text.replace("2010", "2015") },
+  ]
+
+  shown = merge(fragments).paragraphs.map(one => (one.text, one.unreadable_years))
+  by_license = merge_by_license(fragments).sections.flat_map(section => section.paragraphs)
+  expect by_license.map(one => (one.text, one.unreadable_years)) == shown
+  shown
+}
+
+test "a range with an entity, a date or a sign in it is kept whole, and reported" {
+  (place, list) = each(
+    ("&copy; @ Acme", "2010 &ndash; 2020"),
+    ("Copyright @ Acme", "2010 &mdash; present"),
+    ("Copyright @ Acme", "2010 - March 3, 2020"),
+    ("Copyright @ Acme", "2010 -\nMarch 2020"),
+    ("© @ 年 Acme", "2010 年-2020"),
+    ("© @ Acme", "2010 - © 2020"),
+    ("Copyright @ Acme", "2005 &ndash;\n  2010"),
+    ("**Copyright @ Acme", "2010 onwards**"),
+    ("Copyright @ Acme", "2010 to-date"),
+    ("COPYRIGHT @ ACME", "2010\nTO PRESENT"),
+    ("Copyright Acme @.", "2010 &ndash; 2012, 2017 &ndash; 2020"),
+    ("Copyright Acme @.", "2005 - © 2010"),
+    ("Copyright Acme @ this day", "2010\nUntil"),
+  )
+
+  later = list.replace("2010", "2015")
+  expect merged_pair(placed(place, list))
+    == [(placed(place, list), [list]), (placed(place, later), [later])]
+}
+
+test "an open range isn't sorted, even on its own" {
+  text = "**Copyright 2018, 2010 onwards** Acme"
+  expect merge([Fragment { component: "a", text }]).paragraphs
+      .map(one => (one.text, one.unreadable_years))
+    == [(text, ["2018, 2010 onwards**"])]
+}
+
+test "a dash, a number or a word near the years needn't make a range" {
+  text = each(
+    "© 2010 - Acme",
+    "&copy; 2010 &ndash; Acme",
+    "Copyright 2010 Studio 2000",
+    "Copyright 2010 Jean-Luc Picard\nCopyright 2016 Bob",
+    "Copyright Acme 2010. To the extent allowed",
+    "Copyright 2005 Ann,\n  2010 Bob",
+    "Copyright 2010 - Acme, Springfield 12345",
+    "Copyright Studio 2000 Ltd -\nCopyright 2010 Bob",
+  )
+  expect merged_pair(text) == [(text.replace("2010", "2010, 2015"), [])]
 }
 
 // ## Numbers that aren't years
