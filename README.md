@@ -95,10 +95,15 @@ A `NoticeByLicense` has the whole `text`, `left_out` and its `sections`, each wi
 
 ## What to read over
 
-Finding years in prose takes guesses, which have four limits. None of them gives a warning.
+A list that may be only part of a range is unreadable, so it's kept verbatim and reported. Besides lists such as `2015-present`, that's so in two cases, where `&ndash;` and `&mdash;` are dashes and a word is a run of letters or digits:
+
+- The next word is one that's known to mean a period, in any case, whatever signs or line break come between, other than a full stop. That covers `**2010 onwards**`, but also `2010 To-Do Inc`.
+- A dash on the list's line comes before the second word after it, and a year is among the three words after that dash. Those are on the dash's line, or on the next if the dash ends its line. That covers `2010 - March 3, 2020`, but also `2010 Jean-Luc 2016`.
+
+Finding years in prose still takes guesses, which have these limits. None of them gives a warning.
 
 - **A number in a year's place is taken for a year.** `Copyright 2015, 2000 Main Street` becomes `Copyright 2000, 2015 Main Street`. A list that spans over a century is kept as it is, unless it's in order and spelled as the notice would spell it, as in `2015, 3000 Main Street`.
-- **A range in unusual wording may lose years.** `2010 &ndash; 2020` and `2015 &ndash; 2020` become `2010, 2015 &ndash; 2020`. REVIEWS.md has more cases.
+- **A range that those rules don't reach may lose years.** `2010 up to now` and `2015 up to now` become `2010, 2015 up to now`. It's the same with `**2010 and onwards**`, `2010 - Easter Sunday, April 2020`, or an `&ndash;` that begins the next line.
 - **A sign that stands alone after the years only sets the holder off,** and doesn't leave a range open. `© 2010 - Acme` and `© 2015 - Acme` become `© 2010, 2015 - Acme`.
 - **Years are looked for only in a few places.** Anywhere else they're ordinary text, so `(c) IBM Corp. 2012` and `(c) IBM Corp. 2013` stay two paragraphs.
 
@@ -173,6 +178,6 @@ These rules are about the files and folders that were found. Finding all of them
 - Finding every file in the bundle without entering a hidden folder, naming a component by its folder, and spelling the paths in `left_out`. The tests include disk faults and calls at the same time.
 - Refusing a pipe, or a link that leaves the bundle or ends at a hidden file. So it isn't proved that a hidden file's text stays out of the notice. It can get in by a hard link, or by a link that's made during the call (REVIEWS.md).
 
-`merge` is also compared with a plain model, on drawn fragments with several paragraphs, several holders and unreadable lists. Other tests draw ranges with any sign or short phrase between their years, and addresses after the years, and check that none changes its meaning. `merge_by_license` has a model of its own, and a test that finds each drawn fragment in the text by its headings alone.
+`merge` is also compared with a plain model, on drawn fragments with several paragraphs, several holders and unreadable lists. Other tests draw ranges with any sign or short phrase between their years, and addresses after the years, and check that none changes its meaning. Another holds the rule on ranges to drawn words and signs. `merge_by_license` has a model of its own, and a test that finds each drawn fragment in the text by its headings alone.
 
 **Checked at run time:** that each `YearRange` from Rust runs forward, between the years 1000 and 9999. If one doesn't, the call returns an error.

@@ -136,7 +136,7 @@ fn may_begin_list(text: [u8], start: Int, place: Place) -> Bool {
 fn leaves_range_open(before: [u8]) -> Bool {
   above = before.trim_end_chars(margin_bytes).trim_end()
   word = above[above.trim_end_chars(letters).size..]
-  dashes.any(dash => above.ends_with(dash)) or is_period_word(word)
+  ends_with_dash(above) or is_period_word(word)
 }
 
 // Sorting "(c) 2015, 1000 copies" would put a number first that can't begin a list there.
@@ -237,8 +237,26 @@ fn ends_with_holder(lead: [u8]) -> Bool {
 fn ends_statement(text: [u8], start: Int) -> Bool {
   proved require begins_year(text, start)
 
-  rest = text[list_end(text, start)..].cut('\n').0.trim_start_chars(after_mark)
-  rest.is_empty() or rest[0] is '.' | ')' or rest.starts_with_no_case_ascii("all rights")
+  var end = run_end(text, start)
+  while not is_statement_end(text[end..]) {
+    invariant 0 <= end <= text.size
+    decreases text.size - end
+
+    word = range_word(text, end) else return false
+
+    // The next line may be a statement too, and reading on from each of many would take too long.
+    if text[end..word].has('\n') { return is_statement_end(text[run_end(text, word)..]) }
+    end = run_end(text, word)
+  }
+
+  true
+}
+
+const before_statement_end = ascii_set(" \t:,<[(")
+
+fn is_statement_end(after_list: [u8]) -> Bool {
+  rest = after_list.trim_start_chars(before_statement_end)
+  rest.is_empty() or rest[0] is '\n' | '.' | ')' or rest.starts_with_no_case_ascii("all rights")
 }
 
 fn ends_with_mark(text: [u8]) -> Bool {
@@ -273,14 +291,38 @@ fn is_period_word(word: [u8]) -> Bool {
   period_words.any(period_word => word.equals_no_case_ascii(period_word))
 }
 
+spec fn begins_word(text: [u8], at: Int) -> Bool {
+  0 <= at < text.size and (text[at].is_letter() or text[at].is_digit())
+}
+
 fn list_end(text: [u8], start: Int) -> Int {
   proved require begins_year(text, start)
   claim start + 4 <= result <= text.size and is_word_end(text, result)
   claim not text[result - 1].is_space()
 
+  var end = run_end(text, start)
+  while range_word(text, end) is some(word) {
+    invariant start + 4 <= end <= text.size and is_word_end(text, end)
+    invariant not text[end - 1].is_space()
+    decreases text.size - end
+
+    end = run_end(text, word)
+  }
+
+  end
+}
+
+// Returns the end of the word at `start`, or of the last of those that follow on from it.
+fn run_end(text: [u8], start: Int) -> Int {
+  proved require begins_word(text, start)
+  claim start < result <= text.size and is_word_end(text, result)
+  claim if begins_year(text, start) { result >= start + 4 }
+  claim not text[result - 1].is_space()
+
   var end = word_end(text, start), from = end
   loop {
-    invariant start + 4 <= end <= from <= text.size and is_word_end(text, end)
+    invariant start < end <= from <= text.size and is_word_end(text, end)
+    invariant if begins_year(text, start) { end >= start + 4 }
     decreases text.size - from
 
     next = gap_end(text, from)
@@ -366,3 +408,93 @@ fn gap_end(text: [u8], start: Int) -> Int {
 
   end
 }
+
+// ## Ranges in prose
+//
+// Here a word is a run of letters or digits, whatever signs touch it, and these are dashes too.
+
+const dash_entities: List<Text> = ["&ndash;", "&mdash;"]
+
+// Returns where a word begins which shows that the list before `end` is only part of a range, as in
+// "2010 - March 3, 2020" or "**2010 onwards**".
+fn range_word(text: [u8], end: Int) -> Int? {
+  proved require 0 <= end <= text.size
+  claim if result is some(word) { end <= word and begins_word(text, word) }
+
+  if year_after_dash(text, end) is some(year) { return year }
+
+  next = next_word(text, end)
+  signs = text[end..next.start]
+  if not signs.has('\n')
+      and not begins_merged_range(text, next)
+      and year_after_dash(text, next.end) is some(year) {
+    return year
+  }
+
+  if is_period_word(text[next.start..next.end]) and not signs.has('.') { next.start } else { none }
+}
+
+// Returns where a year begins, if the signs at `from` have a dash on their first line, and the year
+// is among the three words after it. Those are on its line, or on the next if it ends its line.
+fn year_after_dash(text: [u8], from: Int) -> Int? {
+  proved require 0 <= from <= text.size
+  claim if result is some(year) { from <= year and begins_year(text, year) }
+
+  var word = next_word(text, from)
+  (on_line, below) = text[from..word.start].cut('\n')
+  follows_dash = if below is some(margin) {
+    ends_with_dash(on_line.trim_end()) and not margin.has('\n')
+  } else {
+    has_dash(on_line) or dash_entities.any(entity => on_line.contains(entity))
+  }
+
+  if not follows_dash { return none }
+  for _ in 0..3 {
+    invariant from <= word.start <= word.end <= text.size
+
+    if has_just_year(text[word.start..]) { return word.start }
+    next = next_word(text, word.end)
+    if text[word.end..next.start].has('\n') { return none }
+    word = next
+  }
+
+  none
+}
+
+// Merging may write "© 2010 © 2015-2016", which has to read back as the two lists that it was.
+fn begins_merged_range(text: [u8], word: Span) -> Bool {
+  proved require word.start <= word.end <= text.size
+
+  word.end == word.start + 4
+    and has_year(text[word.start..])
+    and text[word.end..].strip_prefix("-") is some(last)
+    and has_just_year(last)
+    and follows_mark(text[..word.start])
+}
+
+fn has_just_year(word: [u8]) -> Bool { has_year(word) and word.skip(0, digits) == 4 }
+
+fn ends_with_dash(text: [u8]) -> Bool {
+  dashes.any(dash => text.ends_with(dash)) or dash_entities.any(entity => text.ends_with(entity))
+}
+
+// The word is empty if the text has no more.
+fn next_word(text: [u8], from: Int) -> Span {
+  proved require 0 <= from <= text.size
+  claim from <= result.start <= result.end <= text.size
+
+  var start = from
+  while text.decode_char(start) is some((char, size)) and not is_word_char(char) {
+    invariant from <= start <= text.size
+    decreases text.size - start
+
+    entity = dash_entities.first_where(one => text[start..].starts_with(one))
+    start += entity?.size else size
+  }
+
+  var end = start
+  while text.decode_char(end) is some((char, size)) and is_word_char(char) { end += size }
+  Span { start, end }
+}
+
+fn is_word_char(char: Char) -> Bool { unicode.is_letter(char) or unicode.is_digit(char) }

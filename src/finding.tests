@@ -28,7 +28,7 @@ test "each mark has its own list" {
 }
 
 test "a list doesn't run on into the next mark's" {
-  between = each(" © ", " – Ⓒ ", " tony © ", " tony (c) ", " copyright ")
+  between = each(" © ", " Ⓒ ", " tony © ", " tony (c) ", " copyright ")
   expect lists_in("© 2015{between}2016 Bob") == ["2015", "2016"]
 }
 
@@ -70,13 +70,16 @@ test "a list stops at its holder" {
     "[Acme]",
     "(Acme)",
     "\tAcme",
-    "\nTo the extent possible",
-    " To-Do Inc",
+    ".\nTo the extent possible",
+    " Todo Inc",
+    " To2 Inc",
     " tony2000",
     " tony, 2016 Bob",
     " tony\n2016 Bob",
     " the class of 2000",
-    " Jean-Luc 2016",
+    " Ann Jean-Luc 2016",
+    " - Ann Mary Lee 2016",
+    " - Ann\n2016",
     " “the Acme authors”",
   )
   expect lists_in("Copyright 2015, 2017{holder}") == ["2015, 2017"]
@@ -112,6 +115,19 @@ test "a list takes in everything that may belong to it" {
     "2015-01-02",
   )
   expect lists_in("Copyright {list} Acme") == [list]
+}
+
+test "a list also takes in what only looks like the rest of a range" {
+  expect lists_in("© 2015 – Ⓒ 2016 Bob") == ["2015 – Ⓒ 2016"]
+  expect lists_in("Copyright 2015, 2017\nTo the extent possible") == ["2015, 2017\nTo"]
+  expect lists_in("Copyright 2015, 2017 To-Do Inc") == ["2015, 2017 To-Do"]
+  expect lists_in("Copyright 2015, 2017 Jean-Luc 2016") == ["2015, 2017 Jean-Luc 2016"]
+}
+
+test "the hyphen in the next mark's own range doesn't join two lists" {
+  expect lists_in("© 2010 © 2015-2016 Bob") == ["2010", "2015-2016"]
+  expect lists_in("© 2010 © 2015-12345 Bob 2016") == ["2010 © 2015-12345 Bob 2016"]
+  expect lists_in("© 2010 © 2015 - March 2016 Bob") == ["2010 © 2015 - March 2016"]
 }
 
 test "a word for a period of time belongs to the list, in any case" {

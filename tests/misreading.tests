@@ -66,6 +66,14 @@ test "a range stays whole, in any place and however it's spaced or wrapped" {
   }
 }
 
+test "an entity for a dash keeps a range whole too, if it's on the first year's line" {
+  link = each(" ", " \u{a0}") + each("&ndash;", "&mdash;") + each("", " ", "\n  ", "\n *   ")
+  for place in places {
+    expect_whole_ranges(place, link)
+    expect_kept_apart(place, "{link}present")
+  }
+}
+
 test "whatever short phrase links two years on a line, the range stays whole" (picks: [u8; 3]) {
   letters = "abdeghilmnostuyzàé至".char_list()
   word = picks.map(byte => "{letters[Int(byte) % letters.size]}").join("")
@@ -179,6 +187,12 @@ test "a number in a year's place is a year" {
 
 test "a sign that stands alone after the years only sets the holder off" {
   expect merged(["© 2010 - Acme", "© 2015 - Acme"]) == ["© 2010, 2015 - Acme"]
+}
+
+test "a range that the rule doesn't reach is taken for a single year" {
+  rest =
+    each(" up to now", " and onwards**", " - Easter Sunday, April 2020", "\n&ndash; 2020", " -")
+  expect merged(["© 2010{rest}", "© 2015{rest}"]) == ["© 2010, 2015{rest}"]
 }
 
 test "years anywhere else are ordinary text" { expect_kept_apart("(c) IBM Corp. @", "") }

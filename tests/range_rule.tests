@@ -1,5 +1,5 @@
 // Draws the words and signs that follow a year list, and works out from those pieces, and not from
-// their text, whether README.md's rule on ranges makes the list unreadable.
+// their text, whether README.md's rule on ranges takes them for part of the list.
 
 import random
 import /src/paragraphs { Paragraph }
@@ -11,8 +11,8 @@ data Piece { kind: Kind, spelling: Text }
 fn Piece.is_word(self) -> Bool { @kind is :name | :other_word | :period | :year }
 
 table spellings(kind: Kind) -> Str {
-  :name       => "Acme|March|Åsa|Tom|Dates|To2"
-  :other_word => "3|年|г|by|and|ndash|12345"
+  :name       => "Acme|March|Åsa|Tom|Dates"
+  :other_word => "3|年|г|by|and|ndash|12345|To2"
   :period     => "to|To|TO|onwards|Onwards|PRESENT|till|THROUGH|date|ff"
   :year       => "2020|1999|2020年"
   :dash       => "-|--|–|—|−|~|&ndash;|&mdash;"
@@ -56,9 +56,22 @@ fn begins_with_period(tail: [Piece]) -> Bool {
   words_of(tail)[0].kind is :period and not leading_signs(tail).any(sign => sign.kind is :full_stop)
 }
 
+// The hyphen in "© 1999-2020" is the one dash that doesn't count (NOTES.md).
+fn is_in_marked_range(tail: [Piece], at: Int) -> Bool {
+  lead = tail[..max(at - 1, 0)].last_where(
+    piece => piece.kind is not :space and piece.spelling != "," and piece.spelling != "("
+  )
+
+  lead?.spelling == "©"
+    and tail[at - 1].spelling is "1999" | "2020"
+    and tail[at].spelling == "-"
+    and tail[at + 1].kind is :year
+}
+
 fn has_dash_and_year(tail: [Piece]) -> Bool {
   for at, piece in first_line(tail) {
     if piece.kind is not :dash or words_of(tail[..at]).size >= 2 { continue }
+    if is_in_marked_range(tail, at) { continue }
     var after = first_line(tail[at + 1..])
     if after.all(other => other.kind is :space) { after = first_line(tail[at + after.size + 2..]) }
     if words_of(after).first_items(3).any(word => word.kind is :year) { return true }
@@ -67,21 +80,29 @@ fn has_dash_and_year(tail: [Piece]) -> Bool {
   false
 }
 
-// The other rules take in a lower-case word after a dash, and count words by the spaces between.
+// The other rules take in a word with no capital from A to Z, or one before a long number.
+// They count words by their spaces.
 fn is_clear_of_other_rules(tail: [Piece]) -> Bool {
-  words_of(tail)[0].kind is :name
+  first = words_of(tail)[0]
+  first.kind is :name
+    and first.spelling[0] is 'A'..='Z'
+    and not tail.any(piece => piece.spelling == "12345")
     and leading_signs(tail).count(piece => piece.kind is :dash | :sign) <= 1
     and tail.split_where(piece => piece.kind is :space).all(run => words_of(run).size <= 1)
 }
 
-test "the rule on ranges decides whether a list is read, whatever follows it" (seed: u64) {
+test "the rule on ranges decides whether a list goes on, whatever follows it" (seed: u64) {
   var rng = random.new(seed), misread = List<Text>()
   for _ in 0..100 {
     tail = draw_tail(edit rng)
     text = "Copyright 2012, 2010" + tail.map(piece => piece.spelling).join("")
     is_range = begins_with_period(tail) or has_dash_and_year(tail)
-    is_read = Paragraph.parse(text).lists[0].ranges is not none
-    if is_read == is_range and (is_range or is_clear_of_other_rules(tail)) { misread.push(text) }
+
+    // A longer list is unreadable, or is read with its whole range, as in "2010 - 2020".
+    is_taken_for_range = Paragraph.parse(text).lists[0].written != "2012, 2010"
+    if is_taken_for_range != is_range and (is_range or is_clear_of_other_rules(tail)) {
+      misread.push(text)
+    }
   }
 
   expect misread == []

@@ -31,6 +31,10 @@ test "sorting a list, or putting it on one line, doesn't change which lists are 
   ])
 }
 
+test "a range that merging writes doesn't join its list to the one before" {
+  expect_to_read_back(["© 2010 © 2015 Acme", "© 2010 © 2016 Acme", "© 2010 © 2015-2016 Acme"])
+}
+
 test "a second reading finds no more line endings or byte order marks to drop" {
   expect_to_read_back(["one\r\r\ntwo\r", "MIT\n\n\u{feff}Copyright Acme 2016, 2015"])
 }
@@ -50,6 +54,8 @@ const gaps: List<Text> = [
   "-\n",
   " ",
   " and ",
+  " &ndash; ",
+  " © ",
   ",\u{a0}",
 ]
 
@@ -64,6 +70,9 @@ const endings: List<Text> = [
   " - ann",
   ")",
   " Act",
+  " Ann -",
+  " - March",
+  " To-Do",
   ", all rights",
   "\u{a0}Ann",
 ]

@@ -167,6 +167,16 @@ fn a_huge_run_of_numbers_that_is_not_a_list_is_kept() {
     assert!(notice.text == format!("Components: a\n{text}\n"));
 }
 
+// Each of these lines could begin a range that runs on through all the others.
+#[test]
+fn a_huge_chain_of_ranges_is_kept() {
+    for link in ["Copyright Acme 2010 -\n", "2010 &ndash; ", "© 2010 - "] {
+        let text = format!("Copyright Acme {}2020 Ann Lee", link.repeat(200_000));
+        let notice = merge(&[Fragment { component: "a".into(), text: text.clone() }]).unwrap();
+        assert!(notice.text == format!("Components: a\n{text}\n"));
+    }
+}
+
 #[test]
 fn thousands_of_fragments_are_laid_out_by_license() {
     let bundle = Bundle::new("large_by_license");
