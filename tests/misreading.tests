@@ -143,6 +143,26 @@ test "a dash, a number or a word near the years needn't make a range" {
   expect merged_pair(text) == [(text.replace("2010", "2010, 2015"), [])]
 }
 
+// ## Wrapped lists
+
+test "the second line of a wrapped list isn't merged on its own" {
+  text = each(
+    "Copyright Acme 1997-98,\n  2010 and others",
+    "Copyright Acme and others 2005-2012,\n  2010.",
+  )
+  expect merged_pair(text) == [(text, []), (text.replace("2010", "2015"), [])]
+}
+
+test "a wrapped list that can be read is merged whole" {
+  expect merged_pair("Copyright Acme 2005-2012,\n  2010.")
+    == [("Copyright Acme 2005-2012, 2015.", [])]
+}
+
+test "a name that ends with a digit isn't the first line of a list" {
+  expect merged_pair("Copyright 2005 X11,\n  2010 Bob")
+    == [("Copyright 2005 X11,\n  2010, 2015 Bob", [])]
+}
+
 // ## Numbers that aren't years
 
 type RecentYear = Int where 1950 <= it <= 2050
