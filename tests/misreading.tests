@@ -163,6 +163,42 @@ test "a name that ends with a digit isn't the first line of a list" {
     == [("Copyright 2005 X11,\n  2010, 2015 Bob", [])]
 }
 
+table Item  | spelling: Str {
+  differing | "2010"
+  single    | "2003"
+  range     | "2005-2012"
+  short     | "1997-98"
+  two_digit | "99"
+  early     | "1850"
+}
+
+table Comma  | spelling: Str | on_one_line: Str {
+  plain      | ", "          | ", "
+  wrapped    | ",\n    "     | ", "
+  in_comment | ",\n *   "    | ", "
+  spaced     | " , \n    "   | " , "
+}
+
+type Items = List<(Comma, Item)> where it.size <= 4
+
+fn on_one_line(text: Str) -> Text {
+  var joined = copy text
+  for comma in Comma.all { joined = joined.replace(comma.spelling, comma.on_one_line) }
+  joined
+}
+
+test "wherever a list wraps, it's merged or kept just as it is on one line" (
+  first: Item,
+  others: Items,
+) {
+  list = first.spelling + others.map(((comma, item)) => comma.spelling + item.spelling).join("")
+  for place in places + ["Copyright Acme @ and others", "Copyright Acme, March @"] {
+    text = placed(place, list)
+    expect merged_pair(text).map(shown => on_one_line(shown.0))
+      == merged_pair(on_one_line(text)).map(shown => shown.0)
+  }
+}
+
 // ## Numbers that aren't years
 
 type RecentYear = Int where 1950 <= it <= 2050
