@@ -26,7 +26,7 @@
 - A year list begins with four digits, in one of three places. Years aren't looked for anywhere else, so any other number is ordinary text, and isn't reported.
   - After a mark: "Copyright" or "Copyrighted" in any case, "Copr.", ©, Ⓒ, `&copy;`, "(c)" or "SPDX-FileCopyrightText:".
   - After its holder, on a line that begins with "Copyright", "COPYRIGHT", "Portions Copyright", © or "(C)", if it's the line's first number and ends the statement. It doesn't count after a word in lower case, a month in full or cut short, or a word such as "Act" or "Since".
-  - At the start of a line that's indented under such a line, unless the line above ends with a dash, `&ndash;`, `&mdash;` or a word such as "to".
+  - At the start of a line that's indented under such a line, unless the line above ends with a dash, `&ndash;`, `&mdash;`, a word such as "to", or a number and a comma. Digits straight after an ASCII letter, as in `X11,`, aren't a number.
 - In the last two places, and after a bare "(c)", a list has to begin with 19 or 20. If it would be readable but has a year before 1900, as in `(c) 2015, 1000 copies`, it's all ordinary text.
 - A readable list has years from 1000 to 9999 and forward ranges, with commas between them. A range may use -, --, – or —, and spaces may surround a dash or a comma. A list that wraps over lines counts as one line, and is written on one. But a dash that begins a line may be a bullet or a comment, so it makes the list unreadable.
 - Any other list is unreadable, such as `2015-present`, `2015-`, `1997-98`, `2018-2015`, `2015 to 2018` or `2015 2016`. The readable lists in its paragraph are still made minimal.

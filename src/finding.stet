@@ -128,15 +128,23 @@ fn may_begin_list(text: [u8], start: Int, place: Place) -> Bool {
   claim if result { is_labeled(text[..start]) or place is not :elsewhere }
 
   text[..start].trim_end_chars(after_mark).ends_with_no_case_ascii("(c)")
-    or (place is :hanging and not leaves_range_open(text[..start]))
+    or (place is :hanging and not leaves_list_open(text[..start]))
     or (place is :after_holder and ends_statement(text, start))
 }
 
-// The year that follows "2010 -" or "2010 to" on the next line is only the end of a range.
-fn leaves_range_open(before: [u8]) -> Bool {
+// The year that follows "2010 -", "2010 to" or "2010," on the next line is only the rest of a list.
+fn leaves_list_open(before: [u8]) -> Bool {
   above = before.trim_end_chars(margin_bytes).trim_end()
   word = above[above.trim_end_chars(letters).size..]
-  ends_with_dash(above) or is_period_word(word)
+  ends_with_dash(above)
+    or is_period_word(word)
+    or (above.strip_suffix(",") is some(item) and ends_with_number(item.trim_end()))
+}
+
+// The digits in a name such as "X11" aren't a number.
+fn ends_with_number(text: [u8]) -> Bool {
+  lead = text.trim_end_chars(digits)
+  lead.size < text.size and not (lead.last() is some(byte) and byte.is_letter())
 }
 
 // Sorting "(c) 2015, 1000 copies" would put a number first that can't begin a list there.
