@@ -72,6 +72,57 @@ fn a_link_to_what_is_hidden_fails_the_call() {
     }
 }
 
+// Returns a file that can be read once the one at `path` has been opened.
+#[cfg(target_os = "linux")]
+fn watch_for_open(path: &std::path::Path) -> fs::File {
+    use std::{ffi::c_char, ffi::CString, os::fd::FromRawFd};
+    extern "C" {
+        fn inotify_init() -> i32;
+        fn inotify_add_watch(watcher: i32, path: *const c_char, events: u32) -> i32;
+    }
+
+    const IN_OPEN: u32 = 0x20;
+    let path = CString::new(path.to_str().unwrap()).unwrap();
+    unsafe {
+        let watcher = inotify_init();
+        assert!(inotify_add_watch(watcher, path.as_ptr(), IN_OPEN) >= 0);
+        fs::File::from_raw_fd(watcher)
+    }
+}
+
+#[cfg(target_os = "linux")]
+#[test]
+fn a_link_that_is_made_during_the_call_brings_in_nothing_hidden() {
+    use std::io::Read;
+
+    for (replaced, target) in [("z/LICENSE", "../.env"), ("z", ".git")] {
+        let bundle = Bundle::new("changing");
+        bundle.add(".env", "SECRET=1");
+        bundle.add(".git/LICENSE", "SECRET=1");
+        bundle.add("z/LICENSE", "old");
+        for number in 0..20_000 {
+            bundle.add(&format!("a/{number}"), "MIT");
+        }
+
+        let mut opened = watch_for_open(&bundle.0.join("a/0"));
+        let folder = bundle.0.clone();
+        let change = thread::spawn(move || {
+            assert!(opened.read(&mut [0; 256]).unwrap() > 0);
+            fs::rename(folder.join(replaced), folder.join(".old")).unwrap();
+            symlink(target, folder.join(replaced)).unwrap();
+        });
+
+        match bundle.merge() {
+            Ok(notice) => assert_eq!(notice.text, "Components: a\nMIT\n\nComponents: z\nold\n"),
+            Err(stet::Error::Failed(error)) => {
+                assert!(error.path.ends_with("z/LICENSE"), "{error:?}")
+            }
+            Err(other) => panic!("{other}"),
+        }
+        change.join().unwrap();
+    }
+}
+
 #[test]
 fn what_is_not_a_text_file_fails_the_call() {
     let bundle = Bundle::new("latin_1");
