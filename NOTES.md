@@ -17,6 +17,7 @@
 11. In the layout by license, every fragment can be read whole in one section. All of its paragraphs are there, in its own order, under its component, and changed only in their readable year lists.
 12. In the layout by license, a paragraph names only components that have it at that place, and has exactly the years that its merged blocks gave. Years are never combined across blocks that stay apart, or across sections.
 13. A notice that's given as a comment is all comment, whatever its fragments and its components' names hold. A script that it's put above does just what it did before. Taking off the comment's marks gives back the notice's text, byte for byte.
+14. The notice holds text only from files that are in the named bundle and aren't hidden, even if the bundle changes during the call.
 
 ## Other rules
 - Every file that isn't hidden is a fragment, whatever its name. A tool whose bundle also holds code can pick the files itself, and call `merge`.
@@ -37,7 +38,7 @@
 - In README.md's rule on ranges, a year is a word that begins with exactly four digits, such as `2020` or `2020年`, and the dashes include `~` and `−`. The list that's reported runs on to that year, or to the word for a period. Those words are to, through, thru, till, until, present, now, today, date, current, later, onward, onwards, ongoing, beyond, following, forward, ff, year and yyyy.
 - A no-break space (U+00A0 or U+202F) counts as one space in deciding where a list begins and ends, even in a line's indentation. Outside a list it's kept, and has to match exactly. Inside one, it makes the list unreadable.
 - Two consecutive years are a range, as in `2015-2016`.
-- A link to a file in the bundle is followed, unless that file is hidden (rule 10), or the link climbs out by `..` on the way. Any other link, a pipe or a device fails the call.
+- A link to a file in the bundle is followed, unless that file is hidden (rule 10), or the link climbs out by `..` on the way. Any other link, a pipe or a device fails the call. So does a file or a folder that becomes a link between being listed and being read, wherever it leads.
 - A hidden link, pipe or unreadable entry is listed as left out, and doesn't fail the call. A link, or an entry that may not even be looked up, is listed without a slash. The paths are sorted by their bytes, with a folder's slash, so `.git-old` comes before `.git/`.
 - A file with a NUL byte fails with the same reason as one that isn't UTF-8.
 - A blank fragment adds nothing, and a bundle with no text gives an empty notice.

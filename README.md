@@ -163,6 +163,7 @@ The proofs are about the year lists that the library finds. They can't say that 
 These rules are about the files and folders that were found. Finding all of them is only tested.
 
 - Every file that isn't hidden is read and merged as above, or else the call fails. None is skipped because it can't be read.
+- Every text is read from below the bundle's folder, which is opened once, by a path with no hidden name in it. The standard library's call for that follows no link, so this holds even if the bundle changes meanwhile.
 - No file with a NUL byte goes into a notice.
 - `left_out` has exactly the hidden files and folders, in order.
 - The compiler checks that no file is ever written.
@@ -176,7 +177,7 @@ These rules are about the files and folders that were found. Finding all of them
 - Which paragraphs are credits. The proofs take that guess as it comes.
 - The order of components, of sections, of the blocks at one place, and of paragraphs in the layout by paragraph. Also which names are quoted.
 - Finding every file in the bundle without entering a hidden folder, naming a component by its folder, and spelling the paths in `left_out`. The tests include disk faults and calls at the same time.
-- Refusing a pipe, or a link that leaves the bundle or ends at a hidden file. So it isn't proved that a hidden file's text stays out of the notice. It can get in by a hard link, or by a link that's made during the call (REVIEWS.md).
+- Refusing a pipe, and finding the file that a link leads to. One test makes a file, a folder, a link or the bundle itself into a link to a secret, at each point in a call.
 
 `merge` is also compared with a plain model, on drawn fragments with several paragraphs, several holders and unreadable lists. Other tests draw ranges with any sign or short phrase between their years, and addresses after the years, and check that none changes its meaning. Another holds the rule on ranges to drawn words and signs. `merge_by_license` has a model of its own, and a test that finds each drawn fragment in the text by its headings alone.
 
