@@ -31,6 +31,28 @@ fn it_prints_no_notice_without_a_bundle() {
     assert_eq!(run(&[]).status.code(), Some(2));
 }
 
+// Other systems refuse a name that isn't UTF-8.
+#[cfg(target_os = "linux")]
+#[test]
+fn it_reads_the_folder_that_was_named_and_not_its_twin() {
+    use std::{ffi::OsStr, os::unix::ffi::OsStrExt};
+
+    let parent = Bundle::new("twins");
+    parent.add("\u{10fee9}/a/LICENSE", "right");
+    let named = parent.0.join("\u{10fee9}");
+    let twin = Bundle(parent.0.join(OsStr::from_bytes(b"\xe9")));
+    twin.add("a/LICENSE", "wrong");
+
+    let assert_right = || {
+        let folder = named.to_str().unwrap();
+        assert_eq!(run(&[folder]).stdout, b"Components: a\nright\n");
+        assert_eq!(run(&["--by-license", folder]).stdout, b"=== Components: a\n\nright\n");
+    };
+    assert_right();
+    fs::remove_dir_all(&twin.0).unwrap();
+    assert_right();
+}
+
 #[test]
 fn it_warns_of_each_hidden_file_and_folder() {
     let bundle = Bundle::new("hidden");
