@@ -42,7 +42,7 @@
 - A hidden link, pipe or unreadable entry is listed as left out, and doesn't fail the call. A link, or an entry that may not even be looked up, is listed without a slash. The paths are sorted by their bytes, with a folder's slash, so `.git-old` comes before `.git/`.
 - A file with a NUL byte fails with the same reason as one that isn't UTF-8.
 - A blank fragment adds nothing, and a bundle with no text gives an empty notice.
-- In a component's name, each byte that isn't UTF-8 becomes a private-use character.
+- In a component's name, each byte that isn't UTF-8 becomes a private-use character, and so does each byte of such a character. The bundle's own path is taken just as it's written.
 - In the notice's text, a component's name is quoted as in JSON if it's blank, or has a comma, a quote or a control character.
 - In the layout by license:
   - A paragraph is a credit if it has a year list, readable or not, or begins with © or "Copyright" in any case, after any spaces and tabs. A no-break space isn't skipped there. Every other paragraph is terms.

@@ -44,14 +44,18 @@ export fn merge_bundle(folder: Str) waits -> Notice fails io.Error {
   claim never uses files except [files.read]
   claim if succeeds {
     any read_bundle(path) returned bundle {
-      path == system.any_path(folder)
+      path == path_of(folder)
         and result == Notice { ..merge(bundle.fragments), left_out: bundle.left_out }
     }
   }
 
-  bundle = read_bundle(system.any_path(folder))
+  bundle = read_bundle(path_of(folder))
   Notice { ..merge(bundle.fragments), left_out: bundle.left_out }
 }
+
+// In a Path, some private-use characters stand for bytes that aren't UTF-8. In a caller's text they
+// stand for themselves.
+fn path_of(folder: Str) -> Path { system.any_path(system.decode_file_name(folder.bytes)) }
 
 // Merges the paragraphs that differ only in their copyright years.
 export fn merge(fragments: [Fragment]) -> Notice {
@@ -230,13 +234,13 @@ export fn merge_bundle_by_license(folder: Str) waits -> NoticeByLicense fails io
   claim never uses files except [files.read]
   claim if succeeds {
     any read_bundle(path) returned bundle {
-      path == system.any_path(folder)
+      path == path_of(folder)
         and result
           == NoticeByLicense { ..merge_by_license(bundle.fragments), left_out: bundle.left_out }
     }
   }
 
-  bundle = read_bundle(system.any_path(folder))
+  bundle = read_bundle(path_of(folder))
   NoticeByLicense { ..merge_by_license(bundle.fragments), left_out: bundle.left_out }
 }
 
