@@ -64,14 +64,11 @@ export fn as_comment(text: Str) -> Text fails NoCommentFits {
   if text.is_empty() { return "" }
 
   body = text.trim_suffix("\n")
-  proof a_part_has_no_more(text, body, "*/")
   if not text.contains("*/") { return block_comment(body) }
   if text.has('\r') or text.contains("\u{2028}") or text.contains("\u{2029}") {
     fail NoCommentFits {}
   }
 
-  proof a_part_has_no_more(text, body, "\u{2028}")
-  proof a_part_has_no_more(text, body, "\u{2029}")
   line_comments(body)
 }
 

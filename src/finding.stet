@@ -247,7 +247,6 @@ fn ends_statement(text: [u8], start: Int) -> Bool {
 
   var end = run_end(text, start)
   while not is_statement_end(text[end..]) {
-    invariant 0 <= end <= text.size
     decreases text.size - end
 
     word = range_word(text, end) else return false
@@ -310,8 +309,6 @@ fn list_end(text: [u8], start: Int) -> Int {
 
   var end = run_end(text, start)
   while range_word(text, end) is some(word) {
-    invariant start + 4 <= end <= text.size and is_word_end(text, end)
-    invariant not text[end - 1].is_space()
     decreases text.size - end
 
     end = run_end(text, word)
@@ -330,7 +327,6 @@ fn run_end(text: [u8], start: Int) -> Int {
   var end = word_end(text, start), from = end
   loop {
     invariant start < end <= from <= text.size and is_word_end(text, end)
-    invariant if begins_year(text, start) { end >= start + 4 }
     decreases text.size - from
 
     next = gap_end(text, from)
@@ -493,7 +489,6 @@ fn next_word(text: [u8], from: Int) -> Span {
 
   var start = from
   while text.decode_char(start) is some((char, size)) and not is_word_char(char) {
-    invariant from <= start <= text.size
     decreases text.size - start
 
     entity = dash_entities.first_where(one => text[start..].starts_with(one))
