@@ -93,6 +93,8 @@ A `NoticeByLicense` has the whole `text`, `left_out` and its `sections`, each wi
 
 **Check `left_out` before you ship.** Hidden files and folders stay out of the notice, since they can hold secrets, but one such as `.NET Runtime/` may be a component. `left_out` has their paths below the bundle, in order. A folder's ends with a slash, and nothing inside it is read or listed. The small caller warns of each, and exits with 0.
 
+Two things give no warning. **A hard link to a hidden file is read** like a copy of it, though a symbolic link to one fails the call. And **a component with no text,** such as an empty file or folder, is in neither the notice nor `left_out`.
+
 ## What to read over
 
 A list that may be only part of a range is unreadable, so it's kept verbatim and reported. Besides lists such as `2015-present`, that's so in two cases, where `&ndash;` and `&mdash;` are dashes and a word is a run of letters or digits:
@@ -102,9 +104,10 @@ A list that may be only part of a range is unreadable, so it's kept verbatim and
 
 Finding years in prose still takes guesses, which have these limits. None of them gives a warning.
 
-- **A number in a year's place is taken for a year.** `Copyright 2015, 2000 Main Street` becomes `Copyright 2000, 2015 Main Street`. A list that spans over a century is kept as it is, unless it's in order and spelled as the notice would spell it, as in `2015, 3000 Main Street`.
-- **A range that those rules don't reach may lose years.** `2010 up to now` and `2015 up to now` become `2010, 2015 up to now`. It's the same with `**2010 and onwards**`, `2010 - Easter Sunday, April 2020`, or an `&ndash;` that begins the next line.
-- **A sign that stands alone after the years only sets the holder off,** and doesn't leave a range open. `© 2010 - Acme` and `© 2015 - Acme` become `© 2010, 2015 - Acme`.
+- **A number in a year's place is taken for a year, and may be rewritten.** `Copyright 2015, 2000 Main Street` becomes `Copyright 2000, 2015 Main Street`, and `(C) THIS LICENSE EXPIRES IN 2030.` merges with the same for 2031. A list that spans over a century is kept as it is, unless it's in order and spelled as the notice would spell it, as in `2015, 3000 Main Street`.
+- **A range that those rules don't reach may lose years,** such as one that's left open by unknown words. `2010 up to now` and `2015 up to now` become `2010, 2015 up to now`. It's the same with `2010 - 至今`, `**2010 and onwards**`, `2010 - Easter Sunday, April 2020`, an `&ndash;` that begins the next line, or a range that wraps after an unknown word such as `bis`.
+- **A sign that stands alone after the years only sets the holder off,** and doesn't leave a range open. `© 2010 - Acme` and `© 2015 - Acme` become `© 2010, 2015 - Acme`. That's so even if no holder follows, so `Copyright 2010 -` may lose years.
+- **Years merge even if their holder is in another paragraph.** `Copyright 2010` above `Ann` and `Copyright 2015` above `Bob` become one `Copyright 2010, 2015`. The layout by license keeps those two apart.
 - **Years are looked for only in a few places.** Anywhere else they're ordinary text, so `(c) IBM Corp. 2012` and `(c) IBM Corp. 2013` stay two paragraphs.
 
 The layout by license also guesses which paragraphs are credits: those that have a year list, readable or not, or that begin with © or "Copyright" in any case, after any spaces and tabs. Everything else is terms. A wrong guess loses no text and gives no warning, but it changes which fragments share a section.
@@ -173,12 +176,12 @@ These rules are about the files and folders that were found. Finding all of them
 - Which numbers after a bare "(c)", or on or under a copyright line, do begin a list, and where a list ends.
 - That a merged paragraph, read again as a fragment, has the same wording, lists and years.
 - That no two paragraphs have the same text, in the layout by paragraph. The proof leaves out two whose lists were found at different places.
-- The small caller's options, warnings and exit codes.
+- The small caller's options, warnings and exit codes, and that the folder that's opened is the one that was named.
 - Which paragraphs are credits. The proofs take that guess as it comes.
 - The order of components, of sections, of the blocks at one place, and of paragraphs in the layout by paragraph. Also which names are quoted.
 - Finding every file in the bundle without entering a hidden folder, naming a component by its folder, and spelling the paths in `left_out`. The tests include disk faults and calls at the same time.
 - Refusing a pipe, and finding the file that a link leads to. One test makes a file, a folder, a link or the bundle itself into a link to a secret, at each point in a call.
 
-`merge` is also compared with a plain model, on drawn fragments with several paragraphs, several holders and unreadable lists. Other tests draw ranges with any sign or short phrase between their years, and addresses after the years, and check that none changes its meaning. Another holds the rule on ranges to drawn words and signs. `merge_by_license` has a model of its own, and a test that finds each drawn fragment in the text by its headings alone.
+`merge` is also compared with a plain model, on drawn fragments with several paragraphs, several holders and unreadable lists. Other tests draw ranges with any sign or short phrase between their years, and addresses after the years, and check that none changes its meaning. One checks the rule on ranges on drawn words and signs, and one wraps drawn lists at their commas. `merge_by_license` has a model of its own, and a test that finds each drawn fragment in the text by its headings alone.
 
 **Checked at run time:** that each `YearRange` from Rust runs forward, between the years 1000 and 9999. If one doesn't, the call returns an error.

@@ -1,5 +1,7 @@
 # Reviews
 
+Bugs 1 to 5 have been fixed, bug 1 as far as README.md's rule on ranges goes. The cases for the owner stay as they are.
+
 ## 2027-01-07, at fa04689
 
 Two bugs, and five cases for the owner to decide. Below, a and b are components with one file each, `↵` is a line break and `¶` is a blank line.
