@@ -17,7 +17,7 @@
 11. In the layout by license, every fragment can be read whole in one section. All of its paragraphs are there, in its own order, under its component, and changed only in their readable year lists.
 12. In the layout by license, a paragraph names only components that have it at that place, and has exactly the years that its merged blocks gave. Years are never combined across blocks that stay apart, or across sections.
 13. A notice that's given as a comment is all comment, whatever its fragments and its components' names hold. A script that it's put above does just what it did before. Taking off the comment's marks gives back the notice's text, byte for byte.
-14. The notice holds text only from files that are in the named bundle and aren't hidden, even if the bundle changes during the call.
+14. The notice holds text only from files that are in the named bundle and aren't hidden, even if the bundle changes during the call. A hard link counts as a file of its own.
 
 ## Other rules
 - Every file that isn't hidden is a fragment, whatever its name. A tool whose bundle also holds code can pick the files itself, and call `merge`.

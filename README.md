@@ -166,7 +166,7 @@ The proofs are about the year lists that the library finds. They can't say that 
 These rules are about the files and folders that were found. Finding all of them is only tested.
 
 - Every file that isn't hidden is read and merged as above, or else the call fails. None is skipped because it can't be read.
-- Every text is read from below the bundle's folder, which is opened once, by a path with no hidden name in it. The standard library's call for that follows no link, so this holds even if the bundle changes meanwhile.
+- Every text is read from below the folder that was opened, by a path with no hidden name in it. The standard library's call for that follows no link, so this holds even if the bundle changes meanwhile.
 - No file with a NUL byte goes into a notice.
 - `left_out` has exactly the hidden files and folders, in order.
 - The compiler checks that no file is ever written.

@@ -49,6 +49,7 @@ pub fn read_bundle(folder: Path) -> Bundle {
     }
   }
 
+  // It's all read from below the folder that was named.
   claim before read_file(below, _, _) {
     any io.Folder.open_to_read(named) returned opened {
       named == folder and identical(opened, below)
@@ -85,7 +86,8 @@ fn Entry.is_folder(self) -> Bool { @stat is some(stat) and stat.kind is :folder 
 fn Entry.is_file(self) -> Bool { @stat is some(stat) and stat.kind is :file }
 
 // Lists the folder and those below it that aren't hidden, in order of name, and follows no link.
-// `io.walk` won't do, since it fails if it may not look up an entry, even one that's hidden.
+// `top` is that folder, opened. `io.walk` won't do, since it fails if it may not look up an entry,
+// even one that's hidden.
 fn walk(top: io.Folder, folder: Path) -> List<Entry> {
   claim never uses files except [io.Folder.list_names, io.Folder.stat]
 
