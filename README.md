@@ -97,15 +97,12 @@ Two things give no warning. **A hard link to a hidden file is read** like a copy
 
 ## What to read over
 
-A list that may be only part of a range is unreadable, so it's kept verbatim and reported. Besides lists such as `2015-present`, that's so in two cases, where `&ndash;` and `&mdash;` are dashes and a word is a run of letters or digits:
-
-- The next word is one that's known to mean a period, in any case, whatever signs or line break come between, other than a full stop. That covers `**2010 onwards**`, but also `2010 To-Do Inc`.
-- A dash on the list's line comes before the second word after it, and a year is among the three words after that dash. Those are on the dash's line, or on the next if the dash ends its line. That covers `2010 - March 3, 2020`, but also `2010 Jean-Luc 2016`.
+A list that may be only part of a range, such as `2015-present` or `2010 - March 3, 2020`, is unreadable, so it's kept verbatim and reported. NOTES.md has the rule on ranges.
 
 Finding years in prose still takes guesses, which have these limits. None of them gives a warning.
 
 - **A number in a year's place is taken for a year, and may be rewritten.** `Copyright 2015, 2000 Main Street` becomes `Copyright 2000, 2015 Main Street`, and `(C) THIS LICENSE EXPIRES IN 2030.` merges with the same for 2031. A list that spans over a century is kept as it is, unless it's in order and spelled as the notice would spell it, as in `2015, 3000 Main Street`.
-- **A range that those rules don't reach may lose years,** such as one that's left open by unknown words. `2010 up to now` and `2015 up to now` become `2010, 2015 up to now`. It's the same with `2010 - 至今`, `**2010 and onwards**`, `2010 - Easter Sunday, April 2020`, an `&ndash;` that begins the next line, or a range that wraps after an unknown word such as `bis`.
+- **A range that the rule doesn't reach may lose years,** such as one that's left open by unknown words. `2010 up to now` and `2015 up to now` become `2010, 2015 up to now`. It's the same with `2010 - 至今`, `**2010 and onwards**`, `2010 - Easter Sunday, April 2020`, an `&ndash;` that begins the next line, or a range that wraps after an unknown word such as `bis`.
 - **A sign that stands alone after the years only sets the holder off,** and doesn't leave a range open. `© 2010 - Acme` and `© 2015 - Acme` become `© 2010, 2015 - Acme`. That's so even if no holder follows, so `Copyright 2010 -` may lose years.
 - **Years merge even if their holder is in another paragraph.** `Copyright 2010` above `Ann` and `Copyright 2015` above `Bob` become one `Copyright 2010, 2015`. The layout by license keeps those two apart.
 - **Years are looked for only in a few places.** Anywhere else they're ordinary text, so `(c) IBM Corp. 2012` and `(c) IBM Corp. 2013` stay two paragraphs.

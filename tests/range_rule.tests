@@ -1,5 +1,5 @@
 // Draws the words and signs that follow a year list, and works out from those pieces, and not from
-// their text, whether README.md's rule on ranges takes them for part of the list.
+// their text, whether NOTES.md's rule on ranges takes them for part of the list.
 
 import random
 import /src/paragraphs { Paragraph }
@@ -56,7 +56,7 @@ fn begins_with_period(tail: [Piece]) -> Bool {
   words_of(tail)[0].kind is :period and not leading_signs(tail).any(sign => sign.kind is :full_stop)
 }
 
-// The hyphen in "© 1999-2020" is the one dash that doesn't count (NOTES.md).
+// The hyphen in "© 1999-2020" is the one dash that doesn't count.
 fn is_in_marked_range(tail: [Piece], at: Int) -> Bool {
   lead = tail[..max(at - 1, 0)].last_where(
     piece => piece.kind is not :space and piece.spelling != "," and piece.spelling != "("
