@@ -143,6 +143,23 @@ test "a dash, a number or a word near the years needn't make a range" {
   expect merged_pair(text) == [(text.replace("2010", "2010, 2015"), [])]
 }
 
+test "a word in lower case belongs to the list after a dash, but not after an entity" {
+  expect merged_pair("© 2010 - ann")
+    == [("© 2010 - ann", ["2010 - ann"]), ("© 2015 - ann", ["2015 - ann"])]
+  expect merged_pair("© 2010 &ndash; ann") == [("© 2010, 2015 &ndash; ann", [])]
+}
+
+test "a year belongs to the list even after a full stop" {
+  expect merged_pair("© 2010. 2020 Acme")
+    == [("© 2010. 2020 Acme", ["2010. 2020"]), ("© 2015. 2020 Acme", ["2015. 2020"])]
+}
+
+test "a range that wraps after its holder is a list only if it ends the statement" {
+  (early, late) = ("Copyright Acme 2010 -\nMarch 2020", "Copyright Acme 2015 -\nMarch 2020")
+  expect merged_pair(early) == [(early, ["2010 -\nMarch 2020"]), (late, ["2015 -\nMarch 2020"])]
+  expect merged_pair("{early} Bob") == [("{early} Bob", []), ("{late} Bob", [])]
+}
+
 // ## Wrapped lists
 
 test "the second line of a wrapped list isn't merged on its own" {
@@ -256,6 +273,31 @@ test "a range that the rule doesn't reach is taken for a single year" {
   rest =
     each(" up to now", " and onwards**", " - Easter Sunday, April 2020", "\n&ndash; 2020", " -")
   expect merged(["© 2010{rest}", "© 2015{rest}"]) == ["© 2010, 2015{rest}"]
+}
+
+test "a year under a line that ends with an open range and a comma is a list of its own" {
+  expect merged_pair("Copyright Acme 2005-present,\n  2010 and others")
+    == [("Copyright Acme 2005-present,\n  2010, 2015 and others", [])]
+}
+
+test "years merge even if their holder is in another paragraph, except by license" {
+  fragments = [
+    Fragment { component: "a", text: "Copyright 2010\n\nAnn" },
+    Fragment { component: "b", text: "Copyright 2015\n\nBob" },
+  ]
+
+  notice = merge(fragments)
+  expect notice.text
+    == "Components: a, b\nCopyright 2010, 2015\n\nComponents: a\nAnn\n\nComponents: b\nBob\n"
+  expect notice.paragraphs.all(paragraph => paragraph.unreadable_years == [])
+
+  by_license = merge_by_license(fragments)
+  expect by_license.text
+    == "=== Components: a\n\nCopyright 2010\n\nAnn\n\n\n"
+      + "=== Components: b\n\nCopyright 2015\n\nBob\n"
+  for section in by_license.sections {
+    expect section.paragraphs.all(paragraph => paragraph.unreadable_years == [])
+  }
 }
 
 test "years anywhere else are ordinary text" { expect_kept_apart("(c) IBM Corp. @", "") }

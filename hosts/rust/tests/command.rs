@@ -31,6 +31,25 @@ fn it_prints_no_notice_without_a_bundle() {
     assert_eq!(run(&[]).status.code(), Some(2));
 }
 
+#[test]
+fn an_empty_name_is_not_the_current_folder() {
+    let output = run(&[""]);
+    assert_eq!(output.status.code(), Some(1));
+    assert_eq!(output.stdout, b"");
+    assert_eq!(output.stderr, b"error: \"\": no such file or folder\n");
+}
+
+#[test]
+fn it_prints_its_usage_if_the_folders_name_is_not_utf_8() {
+    use std::{ffi::OsStr, os::unix::ffi::OsStrExt};
+
+    let folder = OsStr::from_bytes(b"\xe9");
+    let output = Command::new(env!("CARGO_BIN_EXE_merge-notices")).arg(folder).output().unwrap();
+    assert_eq!(output.status.code(), Some(2));
+    assert_eq!(output.stdout, b"");
+    assert!(output.stderr.starts_with(b"usage: merge-notices [--by-license] [--comment] FOLDER"));
+}
+
 // Other systems refuse a name that isn't UTF-8.
 #[cfg(target_os = "linux")]
 #[test]
@@ -218,6 +237,28 @@ fn a_notice_with_an_end_mark_is_given_as_line_comments() {
          //! Components: b\n//! Use freely.\n"
     );
     assert_eq!(output.stderr, b"");
+}
+
+#[test]
+fn warnings_stay_out_of_line_comments_by_license() {
+    let bundle = Bundle::new("line_comments_with_warnings");
+    bundle.add("a/LICENSE", "© 2015-present Ann\n© 2002, 2001 Bob\n\nSee src/*/x.c");
+    bundle.add("b/LICENSE", "© 2015-present Ann\n© 2001-2002 Bob\n\nSee src/*/x.c");
+    bundle.add("c/LICENSE", "See src/*/x.c");
+    bundle.add(".env", "not for the notice");
+    let output = run(&["--by-license", "--comment", bundle.0.to_str().unwrap()]);
+    assert_eq!(output.status.code(), Some(0));
+    assert_eq!(
+        String::from_utf8(output.stdout).unwrap(),
+        "//! === Components: a, b, c\n//!\n\
+         //! Components: a, b\n//! © 2015-present Ann\n//! © 2001-2002 Bob\n//!\n\
+         //! See src/*/x.c\n"
+    );
+    assert_eq!(
+        String::from_utf8(output.stderr).unwrap(),
+        "warning: left out \".env\", which is hidden\n\
+         warning: kept \"2015-present\" as it is, in [\"a\", \"b\"]\n"
+    );
 }
 
 #[test]

@@ -48,6 +48,55 @@ fn a_link_to_a_fragment_in_the_bundle_is_followed() {
 }
 
 #[test]
+fn a_link_by_an_absolute_path_is_followed_but_not_one_that_climbs_out_and_back() {
+    let parent = Bundle::new("absolute_link");
+    let bundle = Bundle(parent.0.join(".unpacked"));
+    bundle.add("a/LICENSE", "MIT");
+    fs::create_dir(bundle.0.join("c")).unwrap();
+    let link = bundle.0.join("c/LICENSE");
+    symlink(bundle.0.join("a/LICENSE"), &link).unwrap();
+    let shortcut = Bundle(parent.0.join("shortcut"));
+    symlink(&bundle.0, &shortcut.0).unwrap();
+    for named in [&bundle, &shortcut] {
+        let notice = named.merge().unwrap();
+        assert_eq!(notice.text, "Components: a, c\nMIT\n");
+        assert!(notice.left_out.is_empty());
+    }
+
+    fs::remove_file(&link).unwrap();
+    symlink("../../.unpacked/a/LICENSE", &link).unwrap();
+    bundle.assert_fails_at("c/LICENSE", SystemFsError::Denied);
+}
+
+#[test]
+fn a_hard_link_to_a_hidden_file_is_read_and_what_is_empty_is_not_listed() {
+    let bundle = Bundle::new("hard_link");
+    bundle.add(".terms", "Use freely.");
+    bundle.add("f/LICENSE", "");
+    fs::create_dir(bundle.0.join("a")).unwrap();
+    fs::create_dir(bundle.0.join("e")).unwrap();
+    fs::hard_link(bundle.0.join(".terms"), bundle.0.join("a/LICENSE")).unwrap();
+    let notice = bundle.merge().unwrap();
+    assert_eq!(notice.text, "Components: a\nUse freely.\n");
+    assert_eq!(notice.left_out, [".terms"]);
+}
+
+// Other systems refuse a name that isn't UTF-8.
+#[cfg(target_os = "linux")]
+#[test]
+fn a_folder_whose_name_is_not_utf_8_is_a_component_apart_from_its_twin() {
+    use std::{ffi::OsStr, os::unix::ffi::OsStrExt};
+
+    let bundle = Bundle::new("twin_components");
+    Bundle(bundle.0.join(OsStr::from_bytes(b"\xe9"))).add("LICENSE", "x");
+    bundle.add("\u{10fee9}/LICENSE", "y");
+    assert_eq!(
+        bundle.merge().unwrap().text,
+        "Components: \u{10fee9}\nx\n\nComponents: \u{10fef4}\u{10fe8f}\u{10febb}\u{10fea9}\ny\n"
+    );
+}
+
+#[test]
 fn a_link_that_leaves_the_bundle_fails_the_call() {
     let outside = Bundle::new("outside");
     outside.add("secret", "not for the notice");
