@@ -4,6 +4,9 @@
 // list only leaves two paragraphs apart. So a list begins only where the text around it is clear.
 // But it runs on through anything that might belong to it, so that "2015 to present" is one
 // unreadable list, and not the year 2015 and a holder.
+//
+// A year straight after a mark always begins a list. list_starts.stet decides about any other, and
+// list_ends.stet decides where each list ends.
 
 import ./list_ends { list_end }
 import ./list_rules {
@@ -12,7 +15,9 @@ import ./list_rules {
 }
 import ./list_starts { follow_lines, has_early_year, may_begin_list }
 import ./spacing { Respaced, a_list_stays_whole, respacing_makes_no_mark, with_plain_spaces }
-import ./vocabulary { digits, follows_mark, has_recent_year, has_year }
+import ./vocabulary {
+  digits, follows_mark, starts_with_recent_year, starts_with_four_or_more_digits,
+}
 
 // The bytes from `start` up to, but not including, `end`.
 pub data Span { start: Size, end: Size }
@@ -85,10 +90,10 @@ fn find_in_plain_text(text: [u8]) -> List<Span> {
 
     start = from + offset
     place = follow_lines(text, from, start, edit statement_margin)
-    if has_year(text[start..]) and follows_mark(text[..start]) {
+    if starts_with_four_or_more_digits(text[start..]) and follows_mark(text[..start]) {
       from = list_end(text, start)
       spans.push(Span { start, end: from })
-    } else if has_recent_year(text[start..]) and may_begin_list(text, start, place) {
+    } else if starts_with_recent_year(text[start..]) and may_begin_list(text, start, place) {
       from = list_end(text, start)
       if has_early_year(text[start..from]) {
         proof no_mark_inside(text, start, from)

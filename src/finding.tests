@@ -228,7 +228,7 @@ test "lists are in order, and never overlap or cut a character" (tokens: List<To
   var from = 0
   for span in find_year_lists(text) {
     expect from < span.start < span.end
-    expect text.slice(span.start, span.end) is some(list) and has_year(list)
+    expect text.slice(span.start, span.end) is some(list) and starts_with_four_or_more_digits(list)
     from = span.end
   }
 }

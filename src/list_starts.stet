@@ -1,10 +1,10 @@
 // Decides whether a year list begins at a number that doesn't come straight after a mark.
 
-import ./list_ends { range_word, run_end }
+import ./list_ends { follow_list }
 import ./list_rules {
   begins_year, has_statement_before, is_hanging, is_labeled, is_margin, is_on_statement, is_opener,
 }
-import ./vocabulary { after_mark, digits, ends_with_dash, is_period_word, letters }
+import ./vocabulary { after_mark, digits, ends_with_dash_or_entity, is_period_word, letters }
 import ./year_lists { a_readable_list_has_no_words, is_list_byte, read_years }
 
 // These places are less clear than a mark is, so only recent years count there.
@@ -21,7 +21,7 @@ pub fn may_begin_list(text: [u8], start: Int, place: Place) -> Bool {
 fn leaves_list_open(before: [u8]) -> Bool {
   above = before.trim_end_chars(margin_bytes).trim_end()
   word = above[above.trim_end_chars(letters).size..]
-  ends_with_dash(above)
+  ends_with_dash_or_entity(above)
     or is_period_word(word)
     or (above.strip_suffix(",") is some(item) and ends_with_number(item.trim_end()))
 }
@@ -130,18 +130,10 @@ fn ends_with_holder(lead: [u8]) -> Bool {
 fn ends_statement(text: [u8], start: Int) -> Bool {
   proved require begins_year(text, start)
 
-  var end = run_end(text, start)
-  while not is_statement_end(text[end..]) {
-    decreases text.size - end
-
-    word = range_word(text, end) else return false
-
-    // The next line may be a statement too, and reading on from each of many would take too long.
-    if text[end..word].has('\n') { return is_statement_end(text[run_end(text, word)..]) }
-    end = run_end(text, word)
-  }
-
-  true
+  // The list isn't followed far once a range has wrapped. The next line may be a statement too, and
+  // reading on from each of many would take too long.
+  end = follow_list(text, start, (rest, has_wrapped) => has_wrapped or is_statement_end(rest))
+  is_statement_end(text[end..])
 }
 
 const before_statement_end = ascii_set(" \t:,<[(")

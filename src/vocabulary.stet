@@ -7,16 +7,20 @@ pub const letters = ascii_set_where(byte => byte.is_letter())
 
 // ## Years
 
-pub fn has_year(number: [u8]) -> Bool {
-  claim result == begins_year(number, 0)
+// A longer number, such as 20015, may be a mistyped year. So it can be in a list, which is then
+// unreadable.
+pub fn starts_with_four_or_more_digits(text: [u8]) -> Bool {
+  claim result == begins_year(text, 0)
 
-  number.size >= 4 and number[..4].all(byte => byte.is_digit())
+  text.size >= 4 and text[..4].all(byte => byte.is_digit())
 }
 
-pub fn has_just_year(word: [u8]) -> Bool { has_year(word) and word.skip(0, digits) == 4 }
+pub fn starts_with_exactly_four_digits(text: [u8]) -> Bool {
+  starts_with_four_or_more_digits(text) and text.skip(0, digits) == 4
+}
 
-pub fn has_recent_year(number: [u8]) -> Bool {
-  has_year(number) and (number.starts_with("19") or number.starts_with("20"))
+pub fn starts_with_recent_year(text: [u8]) -> Bool {
+  starts_with_four_or_more_digits(text) and (text.starts_with("19") or text.starts_with("20"))
 }
 
 // ## Marks
@@ -42,14 +46,29 @@ fn ends_with_mark(text: [u8]) -> Bool {
 }
 
 // ## Dashes
+//
+// A dash is written as a character, or as an entity of HTML. Not every rule counts the entities.
 
-pub const dashes: List<Text> = ["-", "‐", "‑", "‒", "–", "—", "―", "−", "~", "〜", "～"]
-pub const dash_entities: List<Text> = ["&ndash;", "&mdash;"]
+const dash_characters: List<Text> = ["-", "‐", "‑", "‒", "–", "—", "―", "−", "~", "〜", "～"]
+const dash_entities: List<Text> = ["&ndash;", "&mdash;"]
 
-pub fn has_dash(gap: [u8]) -> Bool { dashes.any(dash => gap.contains(dash)) }
+pub fn has_dash_character(text: [u8]) -> Bool { dash_characters.any(dash => text.contains(dash)) }
 
-pub fn ends_with_dash(text: [u8]) -> Bool {
-  dashes.any(dash => text.ends_with(dash)) or dash_entities.any(entity => text.ends_with(entity))
+pub fn starts_with_dash_character(text: [u8]) -> Bool {
+  dash_characters.any(dash => text.starts_with(dash))
+}
+
+pub fn has_dash_or_entity(text: [u8]) -> Bool {
+  has_dash_character(text) or dash_entities.any(entity => text.contains(entity))
+}
+
+pub fn ends_with_dash_or_entity(text: [u8]) -> Bool {
+  dash_characters.any(dash => text.ends_with(dash))
+    or dash_entities.any(entity => text.ends_with(entity))
+}
+
+pub fn leading_entity_size(text: [u8]) -> Int? {
+  dash_entities.first_where(entity => text.starts_with(entity))?.size
 }
 
 // ## Words
