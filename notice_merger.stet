@@ -12,7 +12,7 @@ import ./src/licenses {
   paragraphs_in, reads_whole,
 }
 import ./src/list_rules { mentions_copyright }
-import ./src/merging { Merged, Source, can_merge, credits, keeps_text, merge_paragraphs }
+import ./src/merging { Merged, Source, can_merge, list_has_year, keeps_text, merge_paragraphs }
 import ./src/outlines { Outline, interleaved, is_credit }
 import ./src/paragraphs { Paragraph, text_of }
 import ./src/splitting { split_paragraphs }
@@ -69,12 +69,12 @@ export fn merge(fragments: [Fragment]) -> Notice {
   claim every at, shown in result.paragraphs {
     shows(shown, merged[at].paragraph)
       and keeps_text(merged[at])
-      and every place in 0..merged[at].paragraph.lists.size {
+      and every position in 0..merged[at].paragraph.lists.size {
         every year: Year {
-          credits(merged[at].paragraph, place, year) == any fragment in fragments {
+          list_has_year(merged[at].paragraph, position, year) == any fragment in fragments {
             any text in split_paragraphs(fragment.text) {
               can_merge(Paragraph.parse(text), merged[at].original)
-                and credits(Paragraph.parse(text), place, year)
+                and list_has_year(Paragraph.parse(text), position, year)
             }
           }
         }

@@ -10,7 +10,7 @@
 
 import ./list_ends { list_end }
 import ./list_rules {
-  begins_year, every_place_has_a_mark, has_statement_before, is_list_place, is_marked, is_whole,
+  begins_year, every_start_has_a_mark, has_statement_before, is_list_start, is_marked, is_whole,
   mentions_copyright, no_mark_inside,
 }
 import ./list_starts { follow_lines, has_early_year, may_begin_list }
@@ -45,7 +45,7 @@ pub fn find_year_lists(text: [u8]) -> List<Span> {
   plain = with_plain_spaces(text)
   found = find_in_plain_text(plain.text)
   prove if found.size > 0 { mentions_copyright(text) } by {
-    every_place_has_a_mark(plain.text, found[0].start)
+    every_start_has_a_mark(plain.text, found[0].start)
     respacing_makes_no_mark(text, plain)
   }
 
@@ -70,7 +70,7 @@ fn find_in_plain_text(text: [u8]) -> List<Span> {
   claim every at in 1..result.size { result[at - 1].end < result[at].start }
 
   // A number anywhere else is never taken for a year.
-  claim every span in result { is_list_place(text, span.start) }
+  claim every span in result { is_list_start(text, span.start) }
 
   // A year that follows a clear mark is always in a list.
   claim has_marked_years(result, text, text.size)
@@ -89,11 +89,11 @@ fn find_in_plain_text(text: [u8]) -> List<Span> {
     decreases text.size - from
 
     start = from + offset
-    place = follow_lines(text, from, start, edit statement_margin)
+    setting = follow_lines(text, from, start, edit statement_margin)
     if starts_with_four_or_more_digits(text[start..]) and follows_mark(text[..start]) {
       from = list_end(text, start)
       spans.push(Span { start, end: from })
-    } else if starts_with_recent_year(text[start..]) and may_begin_list(text, start, place) {
+    } else if starts_with_recent_year(text[start..]) and may_begin_list(text, start, setting) {
       from = list_end(text, start)
       if has_early_year(text[start..from]) {
         proof no_mark_inside(text, start, from)

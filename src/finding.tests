@@ -130,7 +130,7 @@ test "the hyphen in the next mark's own range doesn't join two lists" {
   expect lists_in("© 2010 © 2015 - March 2016 Bob") == ["2010 © 2015 - March 2016"]
 }
 
-test "a word for a period of time belongs to the list, in any case" {
+test "a time word belongs to the list, in any case" {
   words = """
     to through thru till until present now today date current later onward onwards ongoing beyond
     following forward ff year yyyy ONWARDS
@@ -220,7 +220,7 @@ table Token | spelling: Str {
   newline   | "\n"
   holder    | "Åsa"
   joiner    | "and"
-  period    | "present"
+  time_word | "present"
 }
 
 test "lists are in order, and never overlap or cut a character" (tokens: List<Token>) {
@@ -233,7 +233,7 @@ test "lists are in order, and never overlap or cut a character" (tokens: List<To
   }
 }
 
-// Between them, these have a space at each place where the finder looks at one.
+// Between them, these have a space wherever the finder looks at one.
 const leads: List<Text> = [
   "Copyright ",
   "Copyright (c) ",
@@ -268,7 +268,7 @@ fn marked_up(text: Str) -> Text {
   marked.replace("\u{a0}", " ").replace("\u{202f}", " ")
 }
 
-test "lists begin and end at the same places, whichever spaces are no-break ones" (seed: u64) {
+test "lists begin and end alike, whichever spaces are no-break ones" (seed: u64) {
   var rng = random.new(seed)
   for _ in 0..20 {
     var plain = ""

@@ -1,7 +1,7 @@
 // Gathers the fragments that have the same terms, and merges their credits place by place.
 
 import ./merging {
-  Block, Merged, are_merged_blocks, credits, goes_into, is_merged_block, merge_blocks,
+  Block, Merged, are_merged_blocks, list_has_year, goes_into, is_merged_block, merge_blocks,
 }
 import ./outlines { Outline, interleaved }
 import ./paragraphs { Paragraph }
@@ -9,9 +9,13 @@ import ./years { Year }
 
 part proofs/licenses
 
-// `credits` has the merged blocks at each place, which is before, between or after the terms.
-pub data License { components: List<Text>, terms: List<Merged>, credits: List<List<List<Merged>>> }
-  where credits.size == terms.size + 1
+// A place is before, between or after the terms, and is numbered by how many of them come before
+// it. `blocks_by_place` has the merged blocks at each.
+pub data License {
+  components: List<Text>,
+  terms: List<Merged>,
+  blocks_by_place: List<List<List<Merged>>>,
+} where blocks_by_place.size == terms.size + 1
 
 pub spec fn has_terms_of(outline: Outline, license: License) -> Bool {
   outline.terms == license.terms.map(terms => terms.original)
@@ -37,7 +41,7 @@ pub spec fn is_made_of(license: License, group: [Outline]) -> Bool {
     and (every terms in license.terms {
       terms.paragraph == terms.original and terms.components == license.components
     })
-    and every place, merged in license.credits {
+    and every place, merged in license.blocks_by_place {
       are_merged_blocks(merged, blocks_at(group, place))
     }
 }
@@ -67,19 +71,19 @@ pub fn merge_licenses(outlines: [Outline]) -> List<License> {
 
 // The credits at each place, and the terms between them.
 pub spec fn paragraphs_in(license: License) -> [Merged] {
-  interleaved(license.credits.map(merged => merged.flat_map(block => block)), license.terms)
+  interleaved(license.blocks_by_place.map(merged => merged.flat_map(block => block)), license.terms)
 }
 
 pub fn License.paragraphs(self) -> List<Merged> {
   claim result == paragraphs_in(self)
 
-  spec blocks = @credits.map(merged => merged.flat_map(block => block))
-  var paragraphs = @credits[0].flatten()
+  spec blocks = @blocks_by_place.map(merged => merged.flat_map(block => block))
+  var paragraphs = @blocks_by_place[0].flatten()
   for at, terms in @terms {
     invariant paragraphs == interleaved(blocks[..at + 1], @terms[..at])
 
     paragraphs.push(terms)
-    paragraphs.append(@credits[at + 1].flatten())
+    paragraphs.append(@blocks_by_place[at + 1].flatten())
   }
 
   paragraphs
@@ -97,7 +101,7 @@ spec fn stands_for(merged: Merged, own: Paragraph, component: Text) -> Bool {
         merged.paragraph.lists[at].written == list.written
       } else {
         every year: Year {
-          if credits(own, at, year) { credits(merged.paragraph, at, year) }
+          if list_has_year(own, at, year) { list_has_year(merged.paragraph, at, year) }
         }
       }
     }
@@ -129,14 +133,14 @@ pub proof fn outline_reads_whole(outlines: [Outline], outline: Outline, license:
 
   group = outlines.filter(other => has_terms_of(other, license))
   prove group.has(outline) and is_made_of(license, group)
-  blocks = license.credits.map(merged => merged.flat_map(block => block))
+  blocks = license.blocks_by_place.map(merged => merged.flat_map(block => block))
 
   // Its block at each place is among the credits there, and its terms are the license's own.
   prove every place in 0..blocks.size {
     reads_whole(blocks[place], outline.blocks[place], outline.component)
   } by {
     block = Block { component: outline.component, credits: outline.blocks[place] }
-    block_reads_whole(license.credits[place], blocks_at(group, place), block)
+    block_reads_whole(license.blocks_by_place[place], blocks_at(group, place), block)
   }
 
   interleaved_reads_whole(blocks, license.terms, outline.blocks, outline.terms, outline.component)
@@ -157,11 +161,15 @@ pub proof fn names_are_the_licenses(outlines: [Outline], license: License) {
   group = outlines.filter(other => has_terms_of(other, license))
   prove is_made_of(license, group)
   prove license.components.has(group[0].component)
-  blocks = license.credits.map(merged => merged.flat_map(block => block))
+  blocks = license.blocks_by_place.map(merged => merged.flat_map(block => block))
   prove every place in 0..blocks.size {
     every merged in blocks[place] { names_some_of(merged.components, license.components) }
   } by {
-    credits_name_their_blocks(license.credits[place], blocks_at(group, place), license.components)
+    credits_name_their_blocks(
+      license.blocks_by_place[place],
+      blocks_at(group, place),
+      license.components,
+    )
   }
 
   interleaved_adds_nothing(blocks, license.terms)
@@ -207,7 +215,7 @@ fn combine_outlines(group: [Outline]) -> License {
   License {
     components,
     terms: group[0].terms.map(terms => Merged { original: terms, paragraph: terms, components }),
-    credits: List.filled_by(group[0].blocks.size, place => merge_place(group, place)),
+    blocks_by_place: List.filled_by(group[0].blocks.size, place => merge_place(group, place)),
   }
 }
 

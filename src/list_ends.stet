@@ -11,7 +11,7 @@
 import unicode
 import ./list_rules { begins_year, is_word_end }
 import ./vocabulary {
-  ends_with_dash_or_entity, follows_mark, has_dash_character, has_dash_or_entity, is_period_word,
+  ends_with_dash_or_entity, follows_mark, has_dash_character, has_dash_or_entity, is_time_word,
   leading_entity_size, letters, starts_with_dash_character, starts_with_exactly_four_digits,
   starts_with_four_or_more_digits,
 }
@@ -112,8 +112,8 @@ fn is_item(gap: [u8], token: [u8]) -> Bool {
 
   // These can't begin a sentence, so they belong to the list even on the next line.
   is_lower = token[0] is 'a'..='z'
-  if is_lower and is_period_word(token) { return true }
-  if has_dash_character(gap) and is_period_word(token[..token.skip(0, letters)]) { return true }
+  if is_lower and is_time_word(token) { return true }
+  if has_dash_character(gap) and is_time_word(token[..token.skip(0, letters)]) { return true }
 
   // Otherwise the end of a line ends the list, unless something is left hanging.
   (on_line, next_line) = gap.cut('\n')
@@ -123,7 +123,7 @@ fn is_item(gap: [u8], token: [u8]) -> Bool {
 
   // "98" may be a year, while "3Com" is a holder. After a dash, a holder starts with a capital.
   (token[0].is_digit() and not token.any(byte => byte.is_letter()))
-    or is_period_word(token)
+    or is_time_word(token)
     or (has_dash_character(on_line) and is_lower)
 }
 
@@ -177,11 +177,7 @@ fn rest_of_range(text: [u8], end: Int) -> Int? {
     return year
   }
 
-  if is_period_word(text[first.start..first.end]) and not signs.has('.') {
-    first.start
-  } else {
-    none
-  }
+  if is_time_word(text[first.start..first.end]) and not signs.has('.') { first.start } else { none }
 }
 
 // Returns where a year begins, if there's a dash between these two words, and the year is among the

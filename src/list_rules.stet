@@ -37,7 +37,7 @@ pub spec fn no_break_size(text: [u8], at: Int) -> Int {
 // A list begins after a clear mark. One that begins with 19 or 20 may also follow a bare "(c)", be
 // the first number on a copyright line, or begin a line that's indented further than an earlier
 // one.
-pub spec fn is_list_place(text: [u8], start: Int) -> Bool {
+pub spec fn is_list_start(text: [u8], start: Int) -> Bool {
   0 <= start <= text.size
     and (is_marked(text[..start])
       or ((appears_at(text, "19", start) or appears_at(text, "20", start))

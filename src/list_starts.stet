@@ -4,17 +4,17 @@ import ./list_ends { follow_list }
 import ./list_rules {
   begins_year, has_statement_before, is_hanging, is_labeled, is_margin, is_on_statement, is_opener,
 }
-import ./vocabulary { after_mark, digits, ends_with_dash_or_entity, is_period_word, letters }
+import ./vocabulary { after_mark, digits, ends_with_dash_or_entity, is_time_word, letters }
 import ./year_lists { a_readable_list_has_no_words, is_list_byte, read_years }
 
-// These places are less clear than a mark is, so only recent years count there.
-pub fn may_begin_list(text: [u8], start: Int, place: Place) -> Bool {
+// A bare "(c)" and these settings are less clear than a mark is, so only recent years count there.
+pub fn may_begin_list(text: [u8], start: Int, setting: Setting) -> Bool {
   proved require begins_year(text, start)
-  claim if result { is_labeled(text[..start]) or place is not :elsewhere }
+  claim if result { is_labeled(text[..start]) or setting is not :elsewhere }
 
   text[..start].trim_end_chars(after_mark).ends_with_no_case_ascii("(c)")
-    or (place is :hanging and not leaves_list_open(text[..start]))
-    or (place is :after_holder and ends_statement(text, start))
+    or (setting is :hanging and not leaves_list_open(text[..start]))
+    or (setting is :after_holder and ends_statement(text, start))
 }
 
 // The year that follows "2010 -", "2010 to" or "2010," on the next line is only the rest of a list.
@@ -22,7 +22,7 @@ fn leaves_list_open(before: [u8]) -> Bool {
   above = before.trim_end_chars(margin_bytes).trim_end()
   word = above[above.trim_end_chars(letters).size..]
   ends_with_dash_or_entity(above)
-    or is_period_word(word)
+    or is_time_word(word)
     or (above.strip_suffix(",") is some(item) and ends_with_number(item.trim_end()))
 }
 
@@ -44,22 +44,23 @@ pub fn has_early_year(list: [u8]) -> Bool {
   ranges.any(range => range.first < 1900)
 }
 
-// A line's first number may follow its holder, or hang under a copyright line:
+// A number's setting is what its line makes of it. A line's first number may follow its holder, or
+// hang under a copyright line:
 //
 //     Copyright IBM Corp. 2015
 //               2016 Ann Lee
-pub type Place = after_holder | hanging | elsewhere
+pub type Setting = after_holder | hanging | elsewhere
 
 // A line's margin is its indentation, along with any comment characters.
 const margin_bytes = ascii_set(" \t*#/")
 const statement_openers: List<Text> = ["Copyright", "COPYRIGHT", "Portions Copyright", "©", "(C)"]
 
 // Goes through the lines that begin between `from` and the number at `start`, and returns that
-// number's place. `statement_margin` is that of the copyright line that they may hang under.
+// number's setting. `statement_margin` is that of the copyright line that they may hang under.
 //
 // A line that begins inside a list is never seen here. Merging may join it to the line above, and
 // that mustn't change which lists are found below it.
-pub fn follow_lines(text: [u8], from: Int, start: Int, edit statement_margin: Int?) -> Place {
+pub fn follow_lines(text: [u8], from: Int, start: Int, edit statement_margin: Int?) -> Setting {
   proved require 0 <= from <= start <= text.size
   proved require every at in from..start { not text[at].is_digit() }
   proved require if statement_margin is some(above) { has_statement_before(text, from, above) }
@@ -67,7 +68,7 @@ pub fn follow_lines(text: [u8], from: Int, start: Int, edit statement_margin: In
   claim if result is :after_holder { is_on_statement(text, start) }
   claim if result is :hanging { is_hanging(text, start) }
 
-  var place = Place.elsewhere
+  var setting = Setting.elsewhere
   var line_start = if from == 0 { 0 } else { from + text[from..start].find_or_end('\n') + 1 }
   while line_start <= start {
     invariant line_start == 0 or line_start > start or text[line_start - 1] == '\n'
@@ -75,8 +76,8 @@ pub fn follow_lines(text: [u8], from: Int, start: Int, edit statement_margin: In
       has_statement_before(text, min(line_start, start), above)
     }
 
-    invariant if line_start > start and place is :after_holder { is_on_statement(text, start) }
-    invariant if line_start > start and place is :hanging { is_hanging(text, start) }
+    invariant if line_start > start and setting is :after_holder { is_on_statement(text, start) }
+    invariant if line_start > start and setting is :hanging { is_hanging(text, start) }
 
     line = text[line_start..start].cut('\n').0
     margin = line.skip(0, margin_bytes)
@@ -88,7 +89,7 @@ pub fn follow_lines(text: [u8], from: Int, start: Int, edit statement_margin: In
       statement_margin = if opens_statement { margin } else { none }
     }
 
-    place = if hangs and margin == line.size {
+    setting = if hangs and margin == line.size {
       :hanging
     } else if opens_statement and ends_with_holder(line) {
       :after_holder
@@ -99,7 +100,7 @@ pub fn follow_lines(text: [u8], from: Int, start: Int, edit statement_margin: In
     line_start += line.size + 1
   }
 
-  place
+  setting
 }
 
 fn starts_with_opener(text: [u8]) -> Bool {
@@ -108,7 +109,7 @@ fn starts_with_opener(text: [u8]) -> Bool {
   statement_openers.any(opener => text.starts_with(opener))
 }
 
-// A year after one of these belongs to a law, an address, a date or a period.
+// A year after one of these belongs to a law, an address, a date or a span of time.
 const not_holders = """
   Act Treaty Convention Directive Regulations Law Box Suite Version
   January February March April May June July August September October November December

@@ -33,9 +33,9 @@ spec fn is_readable(paragraph: Paragraph) -> Bool {
 }
 
 // The paragraph's list at this position has the year.
-pub spec fn credits(paragraph: Paragraph, at: Int, year: Int) -> Bool {
-  0 <= at < paragraph.lists.size
-    and paragraph.lists[at].ranges is some(ranges)
+pub spec fn list_has_year(paragraph: Paragraph, position: Int, year: Int) -> Bool {
+  0 <= position < paragraph.lists.size
+    and paragraph.lists[position].ranges is some(ranges)
     and covers(ranges, year)
 }
 
@@ -65,8 +65,8 @@ pub fn merge_paragraphs(sources: [Source]) -> List<Merged> {
   claim every merged in result {
     every at in 0..merged.paragraph.lists.size {
       every year: Year {
-        credits(merged.paragraph, at, year) == any source in sources {
-          can_merge(source.paragraph, merged.original) and credits(source.paragraph, at, year)
+        list_has_year(merged.paragraph, at, year) == any source in sources {
+          can_merge(source.paragraph, merged.original) and list_has_year(source.paragraph, at, year)
         }
       }
     }
@@ -103,7 +103,7 @@ pub proof fn unreadable_keeps_its_years(sources: [Source], source: Source, merge
   require merge_paragraphs(sources).has(merged), can_merge(source.paragraph, merged.original)
   claim every at in 0..source.paragraph.lists.size {
     every year: Year {
-      credits(merged.paragraph, at, year) == credits(source.paragraph, at, year)
+      list_has_year(merged.paragraph, at, year) == list_has_year(source.paragraph, at, year)
     }
   }
 }
@@ -204,8 +204,8 @@ fn combine(group: [Source]) -> Merged {
   claim result.original == group[0].paragraph and keeps_text(result)
   claim every at in 0..result.paragraph.lists.size {
     every year: Year {
-      credits(result.paragraph, at, year)
-        == any source in group { credits(source.paragraph, at, year) }
+      list_has_year(result.paragraph, at, year)
+        == any source in group { list_has_year(source.paragraph, at, year) }
     }
   }
 
@@ -231,7 +231,7 @@ fn combine_list(group: [Source], at: Int) -> YearList {
   claim if first.ranges is none { result == first } else { is_tidy(result) }
   claim every year: Year {
     (result.ranges is some(ranges) and covers(ranges, year))
-      == any source in group { credits(source.paragraph, at, year) }
+      == any source in group { list_has_year(source.paragraph, at, year) }
   }
 
   if group[0].paragraph.lists[at].ranges is none { return group[0].paragraph.lists[at] }
@@ -239,7 +239,8 @@ fn combine_list(group: [Source], at: Int) -> YearList {
   var all = List<YearRange>()
   for done, source in group {
     invariant every year: Year {
-      covers(all, year) == any earlier in group[..done] { credits(earlier.paragraph, at, year) }
+      covers(all, year)
+        == any earlier in group[..done] { list_has_year(earlier.paragraph, at, year) }
     }
 
     all.extend(source.paragraph.lists[at].ranges else panic("only readable lists merge with one"))
@@ -293,10 +294,10 @@ pub spec fn is_merged_block(merged: [Merged], blocks: [Block]) -> Bool {
           goes_into(block.credits, merged) and block.component == component
         }
       })
-      and every list in 0..credit.paragraph.lists.size {
+      and every position in 0..credit.paragraph.lists.size {
         every year: Year {
-          credits(credit.paragraph, list, year) == any block in blocks {
-            goes_into(block.credits, merged) and credits(block.credits[at], list, year)
+          list_has_year(credit.paragraph, position, year) == any block in blocks {
+            goes_into(block.credits, merged) and list_has_year(block.credits[at], position, year)
           }
         }
       }
@@ -388,10 +389,10 @@ fn combine_credits(group: [Block], at: Int) -> Merged {
     result.components.has(component) == any block in group { block.component == component }
   }
 
-  claim every list in 0..result.paragraph.lists.size {
+  claim every position in 0..result.paragraph.lists.size {
     every year: Year {
-      credits(result.paragraph, list, year)
-        == any block in group { credits(block.credits[at], list, year) }
+      list_has_year(result.paragraph, position, year)
+        == any block in group { list_has_year(block.credits[at], position, year) }
     }
   }
 

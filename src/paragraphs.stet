@@ -76,7 +76,7 @@ pub fn Paragraph.parse(text: Str) -> Paragraph {
   // Wherever the lists are found, no text is lost or changed.
   claim text_of(result) == text
 
-  // Its lists are just those that were found, each at its own place.
+  // Its lists are just those that were found, each at its own position.
   spec spans = find_year_lists(text)
   claim result.lists.size == spans.size and every at, span in spans {
     result.wording[at] == text.bytes[end_before(spans, at)..span.start]

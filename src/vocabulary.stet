@@ -74,11 +74,11 @@ pub fn leading_entity_size(text: [u8]) -> Int? {
 // ## Words
 
 // These can't be read as years, but they change what the years before them mean.
-const period_words: List<Text> = [
+const time_words: List<Text> = [
   "to", "through", "thru", "till", "until", "present", "now", "today", "date", "current", "later",
   "onward", "onwards", "ongoing", "beyond", "following", "forward", "ff", "year", "yyyy",
 ]
 
-pub fn is_period_word(word: [u8]) -> Bool {
-  period_words.any(period_word => word.equals_no_case_ascii(period_word))
+pub fn is_time_word(word: [u8]) -> Bool {
+  time_words.any(time_word => word.equals_no_case_ascii(time_word))
 }

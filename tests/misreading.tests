@@ -10,8 +10,8 @@ fn merged(texts: [Text]) -> List<Text> {
   merge(fragments).paragraphs.map(paragraph => paragraph.text)
 }
 
-// Each @ is a place where years may stand.
-const places: List<Text> = [
+// Years may stand at each @.
+const templates: List<Text> = [
   "Copyright (c) @ Acme",
   "(c) @ Acme",
   "Copyright Acme @.",
@@ -20,21 +20,21 @@ const places: List<Text> = [
   " * Copyright 2001 Ann, @ Bob",
 ]
 
-fn placed(place: Str, years: Str) -> Text { place.replace("@", years) }
+fn filled(template: Str, years: Str) -> Text { template.replace("@", years) }
 
 // ## Ranges
 
 // Two ranges that share an end either become the longer one, or are both kept as they are.
-fn expect_whole_ranges(place: Str, link: Str) {
-  longer = placed(place, "2010{link}2020")
-  for other in [placed(place, "2015{link}2020"), placed(place, "2010{link}2017")] {
+fn expect_whole_ranges(template: Str, link: Str) {
+  longer = filled(template, "2010{link}2020")
+  for other in [filled(template, "2015{link}2020"), filled(template, "2010{link}2017")] {
     texts = merged([longer, other])
-    expect texts == [longer, other] or texts == [placed(place, "2010-2020")]
+    expect texts == [longer, other] or texts == [filled(template, "2010-2020")]
   }
 }
 
-fn expect_kept_apart(place: Str, rest: Str) {
-  texts: List<Text> = [placed(place, "2010{rest}"), placed(place, "2015{rest}")]
+fn expect_kept_apart(template: Str, rest: Str) {
+  texts: List<Text> = [filled(template, "2010{rest}"), filled(template, "2015{rest}")]
   expect merged(texts) == texts
 }
 
@@ -46,20 +46,20 @@ fn may_link_years(char: Char) -> Bool {
 test "whatever sign links two years, the range stays whole" (sign: Char) {
   if not may_link_years(sign) { return }
   link = each("{sign}", " {sign} ", " {sign}", " -{sign}", "\u{a0}{sign} ", " {sign}\n  ")
-  place = each("Copyright @ Acme", "(c) @ Acme", "Copyright Acme @.")
-  expect_whole_ranges(place, link)
-  expect_kept_apart(place, "{link}present")
+  template = each("Copyright @ Acme", "(c) @ Acme", "Copyright Acme @.")
+  expect_whole_ranges(template, link)
+  expect_kept_apart(template, "{link}present")
 }
 
-test "a range stays whole, in any place and however it's spaced or wrapped" {
+test "a range stays whole, in any setting and however it's spaced or wrapped" {
   spaces: List<Text> = [" ", " \u{a0}", "\n  ", "\n *   "]
   links = "- -- – — ‐ ‑ ‒ ― − ~ ～ 〜 to through until".words().list()
-  for place in places {
+  for template in templates {
     for link in links {
       for before in spaces {
         for after in spaces {
-          expect_whole_ranges(place, "{before}{link}{after}")
-          expect_kept_apart(place, "{before}{link}{after}present")
+          expect_whole_ranges(template, "{before}{link}{after}")
+          expect_kept_apart(template, "{before}{link}{after}present")
         }
       }
     }
@@ -68,9 +68,9 @@ test "a range stays whole, in any place and however it's spaced or wrapped" {
 
 test "an entity for a dash keeps a range whole too, if it's on the first year's line" {
   link = each(" ", " \u{a0}") + each("&ndash;", "&mdash;") + each("", " ", "\n  ", "\n *   ")
-  for place in places {
-    expect_whole_ranges(place, link)
-    expect_kept_apart(place, "{link}present")
+  for template in templates {
+    expect_whole_ranges(template, link)
+    expect_kept_apart(template, "{link}present")
   }
 }
 
@@ -78,12 +78,12 @@ test "whatever short phrase links two years on a line, the range stays whole" (p
   letters = "abdeghilmnostuyzàé至".char_list()
   word = picks.map(byte => "{letters[Int(byte) % letters.size]}").join("")
   link = each(" {word} ", " {word} {word} ", " - X{word} ", " – X{word}. ")
-  expect_whole_ranges(places[each(0..places.size)], link)
+  expect_whole_ranges(templates[each(0..templates.size)], link)
 }
 
 test "a range that's left open isn't merged as a single year" {
   rest = each(" - YYYY", " - $\{YEAR}", " - Present-day", "\n- Present", " ff.", " and following")
-  expect_kept_apart(places[each(0..places.size)], rest)
+  expect_kept_apart(templates[each(0..templates.size)], rest)
 }
 
 // Merges a text with its copy that has 2015 for 2010. Returns each paragraph's text and unreadable
@@ -101,7 +101,7 @@ fn merged_pair(text: Str) -> List<(Text, List<Text>)> {
 }
 
 test "a range with an entity, a date or a sign in it is kept whole, and reported" {
-  (place, list) = each(
+  (template, list) = each(
     ("&copy; @ Acme", "2010 &ndash; 2020"),
     ("Copyright @ Acme", "2010 &mdash; present"),
     ("Copyright @ Acme", "2010 - March 3, 2020"),
@@ -118,8 +118,8 @@ test "a range with an entity, a date or a sign in it is kept whole, and reported
   )
 
   later = list.replace("2010", "2015")
-  expect merged_pair(placed(place, list))
-    == [(placed(place, list), [list]), (placed(place, later), [later])]
+  expect merged_pair(filled(template, list))
+    == [(filled(template, list), [list]), (filled(template, later), [later])]
 }
 
 test "an open range isn't sorted, even on its own" {
@@ -209,8 +209,8 @@ test "wherever a list wraps, it's merged or kept just as it is on one line" (
   others: Items,
 ) {
   list = first.spelling + others.map(((comma, item)) => comma.spelling + item.spelling).join("")
-  for place in places + ["Copyright Acme @ and others", "Copyright Acme, March @"] {
-    text = placed(place, list)
+  for template in templates + ["Copyright Acme @ and others", "Copyright Acme, March @"] {
+    text = filled(template, list)
     texts = merged_pair(text).map(shown => shown.0)
 
     // A wrapped list is never read if it has a comment's margin in it, or spans over a century.
@@ -244,12 +244,12 @@ test "years that are centuries apart still merge, and merge again" {
   expect merged(once + ["© 1852 Acme"]) == ["© 1850-1852, 2015 Acme"]
 }
 
-test "a year that belongs to a date or a period isn't its holder's, however that's written" {
+test "a year that belongs to a date or a span of time isn't its holder's, however that's written" {
   months = """
     January February March April May June July August September October November December
     """
-  periods = "Sept Since From Before After To Through Until".words().list()
-  words = months.words().list() + months.words().map(month => month[..3]) + periods
+  spans = "Sept Since From Before After To Through Until".words().list()
+  words = months.words().list() + months.words().map(month => month[..3]) + spans
   (open, close) = each(("", ""), ("(", ")"), ("[", ""))
   stop = each("", ".", ",")
   for word in words {
@@ -261,7 +261,7 @@ test "a year that belongs to a date or a period isn't its holder's, however that
 
 // ## The limits that README.md gives
 
-test "a number in a year's place is a year" {
+test "a number in a year's position is a year" {
   expect merged(["Copyright 2015, 2000 Main Street"]) == ["Copyright 2000, 2015 Main Street"]
 }
 

@@ -51,7 +51,7 @@ type Years =
   | several(Singles, NearbyYear, NearbyYear, Punctuation)
   | unreadable(Unreadable)
 
-// The layout uses as many of the lists as it has places for.
+// The layout uses as many of the lists as it has room for.
 data Draft { layout: Layout, lists: [Years; 3] }
 
 data File {

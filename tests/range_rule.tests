@@ -4,16 +4,16 @@
 import random
 import /src/paragraphs { Paragraph }
 
-type Kind = name | other_word | period | year | dash | full_stop | sign | space | line_break
+type Kind = name | other_word | time_word | year | dash | full_stop | sign | space | line_break
 
 data Piece { kind: Kind, spelling: Text }
 
-fn Piece.is_word(self) -> Bool { @kind is :name | :other_word | :period | :year }
+fn Piece.is_word(self) -> Bool { @kind is :name | :other_word | :time_word | :year }
 
 table spellings(kind: Kind) -> Str {
   :name       => "Acme|March|Åsa|Tom|Dates"
   :other_word => "3|年|г|by|and|ndash|12345|To2"
-  :period     => "to|To|TO|onwards|Onwards|PRESENT|till|THROUGH|date|ff"
+  :time_word  => "to|To|TO|onwards|Onwards|PRESENT|till|THROUGH|date|ff"
   :year       => "2020|1999|2020年"
   :dash       => "-|--|–|—|−|~|&ndash;|&mdash;"
   :full_stop  => "."
@@ -36,7 +36,7 @@ fn draw_tail(edit rng: random.Rng) -> List<Piece> {
       tail.push(draw(edit rng, [:space, :space, :dash, :dash, :sign, :full_stop, :line_break]))
     }
 
-    tail.push(draw(edit rng, [:name, :name, :other_word, :period, :year]))
+    tail.push(draw(edit rng, [:name, :name, :other_word, :time_word, :year]))
   }
 
   tail
@@ -52,8 +52,9 @@ fn leading_signs(tail: [Piece]) -> [Piece] {
   tail[..tail.find_where(piece => piece.is_word()) else tail.size]
 }
 
-fn begins_with_period(tail: [Piece]) -> Bool {
-  words_of(tail)[0].kind is :period and not leading_signs(tail).any(sign => sign.kind is :full_stop)
+fn begins_with_time_word(tail: [Piece]) -> Bool {
+  words_of(tail)[0].kind is :time_word
+    and not leading_signs(tail).any(sign => sign.kind is :full_stop)
 }
 
 // The hyphen in "© 1999-2020" is the one dash that doesn't count.
@@ -96,7 +97,7 @@ test "the rule on ranges decides whether a list goes on, whatever follows it" (s
   for _ in 0..100 {
     tail = draw_tail(edit rng)
     text = "Copyright 2012, 2010" + tail.map(piece => piece.spelling).join("")
-    is_range = begins_with_period(tail) or has_dash_and_year(tail)
+    is_range = begins_with_time_word(tail) or has_dash_and_year(tail)
 
     // A longer list is unreadable, or is read with its whole range, as in "2010 - 2020".
     is_taken_for_range = Paragraph.parse(text).lists[0].written != "2012, 2010"

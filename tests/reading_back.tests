@@ -1,5 +1,5 @@
 // A notice can be a fragment of a larger product, so its paragraphs have to read back as they were
-// merged: with the same wording, and the same years at the same places. And no two may have the
+// merged: with the same wording, and the same years at the same positions. And no two may have the
 // same text, or they'd be read back as one.
 
 import random

@@ -1,7 +1,7 @@
 part of list_rules
 
-pub proof fn every_place_has_a_mark(text: [u8], start: Int) {
-  require is_list_place(text, start)
+pub proof fn every_start_has_a_mark(text: [u8], start: Int) {
+  require is_list_start(text, start)
   claim mentions_copyright(text)
 
   lead = text[..start].trim_end_chars(padding)

@@ -14,7 +14,7 @@ proof fn keeps_original_years(sources: [Source], merged: Merged) {
 
   prove every at in 0..merged.original.lists.size {
     every year: Year {
-      credits(merged.paragraph, at, year) == credits(merged.original, at, year)
+      list_has_year(merged.paragraph, at, year) == list_has_year(merged.original, at, year)
     }
   }
 }
