@@ -1,20 +1,20 @@
 // Gathers the fragments that have the same terms, and merges their credits place by place.
 
-import ./merging {
-  Block, Merged, are_merged_blocks, list_has_year, goes_into, is_merged_block, merge_blocks,
-}
+import ./blocks { Block, MergedBlock, are_merged_blocks, goes_into, is_merged_block, merge_blocks }
+import ./merging { Merged, list_has_year }
 import ./outlines { Outline, interleaved }
 import ./paragraphs { Paragraph }
 import ./years { Year }
 
 part proofs/licenses
 
-// A place is before, between or after the terms, and is numbered by how many of them come before
-// it. `blocks_by_place` has the merged blocks at each.
 pub data License {
   components: List<Text>,
+  // Nothing in the terms is merged. Each is held as a `Merged` that has its own text and all of the
+  // components, so that terms and credits can be laid out as one list, in the same way.
   terms: List<Merged>,
-  blocks_by_place: List<List<List<Merged>>>,
+  // A place is before, between or after the terms, and its number is how many come before it.
+  blocks_by_place: List<List<MergedBlock>>,
 } where blocks_by_place.size == terms.size + 1
 
 pub spec fn has_terms_of(outline: Outline, license: License) -> Bool {
@@ -219,7 +219,7 @@ fn combine_outlines(group: [Outline]) -> License {
   }
 }
 
-fn merge_place(group: [Outline], place: Int) -> List<List<Merged>> {
+fn merge_place(group: [Outline], place: Int) -> List<MergedBlock> {
   proved require every outline in group { 0 <= place < outline.blocks.size }
   claim are_merged_blocks(result, blocks_at(group, place))
 

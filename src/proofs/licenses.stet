@@ -22,7 +22,7 @@ proof fn joined_reads_whole(
   }
 }
 
-proof fn flattened_reads_whole(all: [List<Merged>], at: Int, own: [Paragraph], component: Text) {
+proof fn flattened_reads_whole(all: [MergedBlock], at: Int, own: [Paragraph], component: Text) {
   require 0 <= at < all.size, reads_whole(all[at], own, component)
   decreases all.size
   claim reads_whole(all.flat_map(block => block), own, component)
@@ -36,7 +36,7 @@ proof fn flattened_reads_whole(all: [List<Merged>], at: Int, own: [Paragraph], c
   }
 }
 
-proof fn block_reads_whole(all: [List<Merged>], blocks: [Block], block: Block) {
+proof fn block_reads_whole(all: [MergedBlock], blocks: [Block], block: Block) {
   require are_merged_blocks(all, blocks), blocks.has(block)
   claim reads_whole(all.flat_map(merged => merged), block.credits, block.component)
 
@@ -90,7 +90,7 @@ proof fn interleaved_reads_whole(
 
 // ## The components that a paragraph names
 
-proof fn credits_name_their_blocks(all: [List<Merged>], blocks: [Block], components: [Text]) {
+proof fn credits_name_their_blocks(all: [MergedBlock], blocks: [Block], components: [Text]) {
   require are_merged_blocks(all, blocks), every block in blocks { components.has(block.component) }
   claim every credit in all.flat_map(merged => merged) {
     names_some_of(credit.components, components)
