@@ -3,10 +3,10 @@
 must be proved
 
 import io
-import json
 import system
 import ./src/bundle { Fragment, read_bundle }
 import ./src/comments  // This brings in the export `as_comment`.
+import ./src/headings { components_line, headed_paragraph }
 import ./src/licenses {
   License, has_terms_of, merge_licenses, names_are_the_licenses, names_some_of, outline_reads_whole,
   paragraphs_in, reads_whole,
@@ -109,7 +109,8 @@ export fn merge(fragments: [Fragment]) -> Notice {
   }
 
   // The text to save has all of those paragraphs, and nothing else.
-  claim result.text == result.paragraphs.map(section).join("\n")
+  claim result.text
+    == result.paragraphs.map(shown => headed_paragraph(shown.components, shown.text)).join("\n")
   claim result.left_out.is_empty()
 
   // No text can make the call crash or hang.
@@ -117,7 +118,11 @@ export fn merge(fragments: [Fragment]) -> Notice {
   claim terminates
 
   paragraphs = merge_paragraphs(sources_of(fragments)).map(notice_paragraph)
-  Notice { text: paragraphs.map(section).join("\n"), paragraphs, left_out: [] }
+  Notice { text: text_by_paragraph(paragraphs), paragraphs, left_out: [] }
+}
+
+fn text_by_paragraph(paragraphs: [NoticeParagraph]) -> Text {
+  paragraphs.map(shown => headed_paragraph(shown.components, shown.text)).join("\n")
 }
 
 // A paragraph that doesn't mention copyright reaches the notice word for word, numbers and all.
@@ -178,28 +183,6 @@ fn sources_of(fragments: [Fragment]) -> List<Source> {
 
   fragments.flat_map(fragment => split_paragraphs(fragment.text)
     .map(text => Source { component: fragment.component, paragraph: Paragraph.parse(text) }))
-}
-
-fn section(paragraph: NoticeParagraph) -> Text {
-  spec heading = "Components: " + paragraph.components.map(name => listed_name(name)).join(", ")
-  claim result == heading + "\n" + paragraph.text + "\n"
-
-  "{components_line(paragraph.components)}{paragraph.text}\n"
-}
-
-fn components_line(components: [Text]) -> Text {
-  claim result == "Components: " + components.map(name => listed_name(name)).join(", ") + "\n"
-
-  "Components: {components.map(name => listed_name(name)).join(", ")}\n"
-}
-
-// A name is quoted if it could be taken for two names or for none, or could add a line of its own.
-fn listed_name(name: Str) -> Text {
-  claim result == name or result == json.quote(name)
-  claim not result.has('\n')
-
-  is_unclear = name.is_blank() or name.has(',') or name.has('"') or name.has_controls()
-  if is_unclear { json.quote(name) } else { name }
 }
 
 // ## The layout by license
@@ -382,7 +365,7 @@ fn section_text(shown: Section) -> Text {
 // A paragraph's components are among its section's, though perhaps in another order.
 fn paragraph_text(paragraph: SectionParagraph, all_components: [Text]) -> Text {
   if paragraph.components.size < all_components.size or looks_like_heading(paragraph.text) {
-    "{components_line(paragraph.components)}{paragraph.text}\n"
+    headed_paragraph(paragraph.components, paragraph.text)
   } else {
     "{paragraph.text}\n"
   }

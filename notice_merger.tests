@@ -82,13 +82,6 @@ test "a fragment that's handed in is taken as it is, even with a NUL" {
   expect merge([fragment("a", "M\u{0}IT")]).text == "Components: a\nM\u{0}IT\n"
 }
 
-test listed_name {
-  "@scope/Åsa 2" => "@scope/Åsa 2"
-  `"a"`          => `"\"a\""`
-  " "            => `" "`
-  "a\rb"         => `"a\rb"`
-}
-
 // ## Bundles
 
 fn disk_with_bundle() -> FakeDisk {
