@@ -1,7 +1,8 @@
 // Examples of the layout by license. In a fragment's text, ¶ stands for a blank line.
 
-import /notice_merger { NoticeByLicense, merge_by_license }
+import /notice_merger { merge_by_license }
 import /src/bundle { Fragment }
+import /src/notices { NoticeByLicense }
 
 fn fragment(component: Str, text: Str) -> Fragment {
   Fragment { component, text: text.replace(" ¶ ", "\n\n") }

@@ -1,8 +1,9 @@
 // Compares `merge_by_license` with a plain model, and reads its text as a person would.
 // Everything is drawn from a few choices, so that terms and blocks often match or nearly do.
 
-import /notice_merger { Section, SectionParagraph, merge, merge_by_license }
+import /notice_merger { merge, merge_by_license }
 import /src/bundle { Fragment }
+import /src/notices { Section, SectionParagraph }
 
 // ## What's drawn
 

@@ -1,8 +1,9 @@
 // Compares `merge` with a plain model, which knows each paragraph's years because it wrote them.
 // Everything is drawn from a few choices, so that paragraphs often merge or nearly do.
 
-import /notice_merger { NoticeParagraph, merge }
+import /notice_merger { merge }
 import /src/bundle { Fragment }
+import /src/notices { NoticeParagraph }
 
 // ## What's drawn
 
