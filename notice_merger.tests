@@ -120,6 +120,11 @@ test "a fragment that isn't UTF-8 fails the call, which names it" {
   expect merge_bundle("bundle") fails io.Error { reason: :not_utf8, path: "bundle/old/NOTICE", .. }
 }
 
+test "a failure's path has no extra dot if the folder's name ends with one" {
+  Fs.write_file("bundle/old/NOTICE", "M\u{0}IT")
+  expect merge_bundle("bundle/.") fails io.Error { path: "bundle/old/NOTICE", .. }
+}
+
 test "a file with a NUL anywhere fails the call, which names it" {
   Fs.write_file("bundle/old/NOTICE", each("\u{0}MIT", "M\u{0}IT", "MIT\n\n\u{0}"))
   expect merge_bundle("bundle") fails io.Error { reason: :not_utf8, path: "bundle/old/NOTICE", .. }
