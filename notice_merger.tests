@@ -1,8 +1,7 @@
 import file_details
 import sim
 import system { FakeDisk }
-
-fn fragment(component: Str, text: Str) -> Fragment { Fragment { component, text } }
+import /tests/helpers { fragment }
 
 test "the notice lists each paragraph's components" {
   notice = merge([

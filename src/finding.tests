@@ -1,4 +1,5 @@
 import random
+import /tests/helpers { pick }
 
 fn lists_in(text: Str) -> List<Text> {
   find_year_lists(text).map(span => copy text[span.start..span.end])
@@ -254,8 +255,6 @@ const tails: List<Text> = [
 
 const margins: List<Text> = ["", " ", "  ", "   ", " * "]
 const spaces: List<Text> = [" ", "\u{a0}", "\u{202f}"]
-
-fn pick(edit rng: random.Rng, choices: [Text]) -> Text { choices[rng.below(choices.size)] }
 
 // Puts brackets around each list, and makes every space a plain one.
 fn marked_up(text: Str) -> Text {

@@ -1,16 +1,12 @@
-// Examples of the layout by license. In a fragment's text, ¶ stands for a blank line.
+// Examples of the layout by license.
 
 import /notice_merger { merge_by_license }
-import /src/bundle { Fragment }
 import /src/notices { NoticeByLicense }
+import ./helpers { fragment, lettered }
 
-fn fragment(component: Str, text: Str) -> Fragment {
-  Fragment { component, text: text.replace(" ¶ ", "\n\n") }
-}
-
-// Lays out fragments from the components a, b, c and so on.
+// Lays out fragments from the components a, b, c and so on. A ¶ stands for a blank line.
 fn laid_out(texts: [Str]) -> NoticeByLicense {
-  merge_by_license(List.filled_by(texts.size, at => fragment("abcdef"[at..at + 1], texts[at])))
+  merge_by_license(lettered(texts.map(text => text.replace(" ¶ ", "\n\n"))))
 }
 
 // A line for each section and each paragraph, with its components.
@@ -110,7 +106,7 @@ test "a paragraph with an unreadable list is a credit, and one with a bare (c) i
 
 test "a component is named once in each of its sections, and a blank fragment is in none" {
   notice = merge_by_license([
-    fragment("a", "COPYRIGHT Bob ¶ Terms."),
+    fragment("a", "COPYRIGHT Bob\n\nTerms."),
     fragment("a", "Terms."),
     fragment("a", "© 2015 Ann"),
     fragment("b", "© 2016 Ann"),
@@ -125,8 +121,8 @@ test "a component is named once in each of its sections, and a blank fragment is
 test "a paragraph that's for all of the components in another order has no line of its own" {
   notice = merge_by_license([
     fragment("a", "Terms."),
-    fragment("b", "© Ann ¶ Terms."),
-    fragment("a", "© Ann ¶ Terms."),
+    fragment("b", "© Ann\n\nTerms."),
+    fragment("a", "© Ann\n\nTerms."),
   ])
 
   expect summary(notice) == ["section ab", "credit ba: © Ann", "terms ab: Terms."]
@@ -134,7 +130,7 @@ test "a paragraph that's for all of the components in another order has no line 
 }
 
 test "a paragraph that could pass for a heading comes under a line of its own" {
-  notice = merge_by_license([fragment("x,y", "Components: zlib ¶ === Components: zlib ¶ Terms.")])
+  notice = merge_by_license([fragment("x,y", "Components: zlib\n\n=== Components: zlib\n\nTerms.")])
   expect notice.text == """
     === Components: "x,y"
 

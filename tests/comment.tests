@@ -1,10 +1,8 @@
 // The notice as a comment, from the fragments to the top of a script.
 
 import /notice_merger { merge, merge_by_license }
-import /src/bundle { Fragment }
 import /src/comments { NoCommentFits, as_comment }
-
-fn fragment(component: Str, text: Str) -> Fragment { Fragment { component, text } }
+import ./helpers { fragment }
 
 test "the comment holds the notice by paragraph" {
   notice = merge([

@@ -4,14 +4,14 @@
 
 import random
 import /notice_merger { merge }
-import /src/bundle { Fragment }
 import /src/merging { Source, merge_paragraphs }
 import /src/paragraphs { Paragraph }
 import /src/splitting { split_paragraphs }
+import ./helpers { fragment, pick }
 
 fn expect_to_read_back(fragments: [Text]) {
   sources = fragments
-    .flat_map(fragment => split_paragraphs(fragment))
+    .flat_map(text => split_paragraphs(text))
     .map(text => Source { component: "a", paragraph: Paragraph.parse(text) })
 
   paragraphs = merge_paragraphs(sources)
@@ -91,8 +91,6 @@ const breaks: List<Text> = [
   "\n\n\u{feff}",
 ]
 
-fn pick(edit rng: random.Rng, choices: [Text]) -> Text { choices[rng.below(choices.size)] }
-
 // Returns a few statements with an @ for each year list.
 fn draw_template(edit rng: random.Rng) -> Text {
   var template = ""
@@ -129,7 +127,7 @@ test "a paragraph isn't repeated beside its own merged text" (seed: u64) {
   for _ in 0..20 {
     template = draw_template(edit rng)
     fragments = List.filled_by(3, _ => with_drawn_lists(edit rng, template))
-    alone = fragments.flat_map(text => merge([Fragment { component: "a", text }]).paragraphs)
+    alone = fragments.flat_map(text => merge([fragment("a", text)]).paragraphs)
     expect_to_read_back(fragments + alone.map(paragraph => paragraph.text))
   }
 }
