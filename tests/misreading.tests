@@ -3,12 +3,7 @@
 
 import unicode
 import /notice_merger { merge, merge_by_license }
-import /src/bundle { Fragment }
-
-fn merged(texts: [Text]) -> List<Text> {
-  fragments = texts.map(text => Fragment { component: "a", text })
-  merge(fragments).paragraphs.map(paragraph => paragraph.text)
-}
+import ./helpers { lettered, outcome, pair }
 
 // Years may stand at each @.
 const templates: List<Text> = [
@@ -28,14 +23,9 @@ fn filled(template: Str, years: Str) -> Text { template.replace("@", years) }
 fn expect_whole_ranges(template: Str, link: Str) {
   longer = filled(template, "2010{link}2020")
   for other in [filled(template, "2015{link}2020"), filled(template, "2010{link}2017")] {
-    texts = merged([longer, other])
+    texts = outcome([longer, other]).texts
     expect texts == [longer, other] or texts == [filled(template, "2010-2020")]
   }
-}
-
-fn expect_kept_apart(template: Str, rest: Str) {
-  texts: List<Text> = [filled(template, "2010{rest}"), filled(template, "2015{rest}")]
-  expect merged(texts) == texts
 }
 
 // A comma lists two years, and a mark begins a new statement. Any other sign may mean "to".
@@ -48,7 +38,8 @@ test "whatever sign links two years, the range stays whole" (sign: Char) {
   link = each("{sign}", " {sign} ", " {sign}", " -{sign}", "\u{a0}{sign} ", " {sign}\n  ")
   template = each("Copyright @ Acme", "(c) @ Acme", "Copyright Acme @.")
   expect_whole_ranges(template, link)
-  expect_kept_apart(template, "{link}present")
+  texts = pair(filled(template, "2010{link}present"))
+  expect outcome(texts).texts == texts
 }
 
 test "a range stays whole, in any setting and however it's spaced or wrapped" {
@@ -59,7 +50,8 @@ test "a range stays whole, in any setting and however it's spaced or wrapped" {
       for before in spaces {
         for after in spaces {
           expect_whole_ranges(template, "{before}{link}{after}")
-          expect_kept_apart(template, "{before}{link}{after}present")
+          texts = pair(filled(template, "2010{before}{link}{after}present"))
+          expect outcome(texts).texts == texts
         }
       }
     }
@@ -70,7 +62,8 @@ test "an entity for a dash keeps a range whole too, if it's on the first year's 
   link = each(" ", " \u{a0}") + each("&ndash;", "&mdash;") + each("", " ", "\n  ", "\n *   ")
   for template in templates {
     expect_whole_ranges(template, link)
-    expect_kept_apart(template, "{link}present")
+    texts = pair(filled(template, "2010{link}present"))
+    expect outcome(texts).texts == texts
   }
 }
 
@@ -83,21 +76,8 @@ test "whatever short phrase links two years on a line, the range stays whole" (p
 
 test "a range that's left open isn't merged as a single year" {
   rest = each(" - YYYY", " - $\{YEAR}", " - Present-day", "\n- Present", " ff.", " and following")
-  expect_kept_apart(templates[each(0..templates.size)], rest)
-}
-
-// Merges a text with its copy that has 2015 for 2010. Returns each paragraph's text and unreadable
-// lists, which are the same in both layouts.
-fn merged_pair(text: Str) -> List<(Text, List<Text>)> {
-  fragments = [
-    Fragment { component: "a", text },
-    Fragment { component: "b", text: text.replace("2010", "2015") },
-  ]
-
-  shown = merge(fragments).paragraphs.map(one => (one.text, one.unreadable_years))
-  by_license = merge_by_license(fragments).sections.flat_map(section => section.paragraphs)
-  expect by_license.map(one => (one.text, one.unreadable_years)) == shown
-  shown
+  texts = pair(filled(templates[each(0..templates.size)], "2010{rest}"))
+  expect outcome(texts).texts == texts
 }
 
 test "a range with an entity, a date or a sign in it is kept whole, and reported" {
@@ -117,16 +97,16 @@ test "a range with an entity, a date or a sign in it is kept whole, and reported
     ("Copyright Acme @ this day", "2010\nUntil"),
   )
 
-  later = list.replace("2010", "2015")
-  expect merged_pair(filled(template, list))
-    == [(filled(template, list), [list]), (filled(template, later), [later])]
+  notice = outcome(pair(filled(template, list)))
+  expect notice.texts == pair(filled(template, list))
+  expect notice.reported == [[list], [list.replace("2010", "2015")]]
 }
 
 test "an open range isn't sorted, even on its own" {
   text = "**Copyright 2018, 2010 onwards** Acme"
-  expect merge([Fragment { component: "a", text }]).paragraphs
-      .map(one => (one.text, one.unreadable_years))
-    == [(text, ["2018, 2010 onwards**"])]
+  notice = outcome([text])
+  expect notice.texts == [text]
+  expect notice.reported == [["2018, 2010 onwards**"]]
 }
 
 test "a dash, a number or a word near the years needn't make a range" {
@@ -140,24 +120,36 @@ test "a dash, a number or a word near the years needn't make a range" {
     "Copyright 2010 - Acme, Springfield 12345",
     "Copyright Studio 2000 Ltd -\nCopyright 2010 Bob",
   )
-  expect merged_pair(text) == [(text.replace("2010", "2010, 2015"), [])]
+  notice = outcome(pair(text))
+  expect notice.texts == [text.replace("2010", "2010, 2015")]
+  expect notice.reported == [[]]
 }
 
 test "a word in lower case belongs to the list after a dash, but not after an entity" {
-  expect merged_pair("© 2010 - ann")
-    == [("© 2010 - ann", ["2010 - ann"]), ("© 2015 - ann", ["2015 - ann"])]
-  expect merged_pair("© 2010 &ndash; ann") == [("© 2010, 2015 &ndash; ann", [])]
+  dash = outcome(pair("© 2010 - ann"))
+  expect dash.texts == pair("© 2010 - ann")
+  expect dash.reported == [["2010 - ann"], ["2015 - ann"]]
+
+  entity = outcome(pair("© 2010 &ndash; ann"))
+  expect entity.texts == ["© 2010, 2015 &ndash; ann"]
+  expect entity.reported == [[]]
 }
 
 test "a year belongs to the list even after a full stop" {
-  expect merged_pair("© 2010. 2020 Acme")
-    == [("© 2010. 2020 Acme", ["2010. 2020"]), ("© 2015. 2020 Acme", ["2015. 2020"])]
+  notice = outcome(pair("© 2010. 2020 Acme"))
+  expect notice.texts == pair("© 2010. 2020 Acme")
+  expect notice.reported == [["2010. 2020"], ["2015. 2020"]]
 }
 
 test "a range that wraps after its holder is a list only if it ends the statement" {
-  (early, late) = ("Copyright Acme 2010 -\nMarch 2020", "Copyright Acme 2015 -\nMarch 2020")
-  expect merged_pair(early) == [(early, ["2010 -\nMarch 2020"]), (late, ["2015 -\nMarch 2020"])]
-  expect merged_pair("{early} Bob") == [("{early} Bob", []), ("{late} Bob", [])]
+  text = "Copyright Acme 2010 -\nMarch 2020"
+  at_end = outcome(pair(text))
+  expect at_end.texts == pair(text)
+  expect at_end.reported == [["2010 -\nMarch 2020"], ["2015 -\nMarch 2020"]]
+
+  before_name = outcome(pair("{text} Bob"))
+  expect before_name.texts == pair("{text} Bob")
+  expect before_name.reported == [[], []]
 }
 
 // ## Wrapped lists
@@ -167,17 +159,21 @@ test "the second line of a wrapped list isn't merged on its own" {
     "Copyright Acme 1997-98,\n  2010 and others",
     "Copyright Acme and others 2005-2012,\n  2010.",
   )
-  expect merged_pair(text) == [(text, []), (text.replace("2010", "2015"), [])]
+  notice = outcome(pair(text))
+  expect notice.texts == pair(text)
+  expect notice.reported == [[], []]
 }
 
 test "a wrapped list that can be read is merged whole" {
-  expect merged_pair("Copyright Acme 2005-2012,\n  2010.")
-    == [("Copyright Acme 2005-2012, 2015.", [])]
+  notice = outcome(pair("Copyright Acme 2005-2012,\n  2010."))
+  expect notice.texts == ["Copyright Acme 2005-2012, 2015."]
+  expect notice.reported == [[]]
 }
 
 test "a name that ends with a digit isn't the first line of a list" {
-  expect merged_pair("Copyright 2005 X11,\n  2010 Bob")
-    == [("Copyright 2005 X11,\n  2010, 2015 Bob", [])]
+  notice = outcome(pair("Copyright 2005 X11,\n  2010 Bob"))
+  expect notice.texts == ["Copyright 2005 X11,\n  2010, 2015 Bob"]
+  expect notice.reported == [[]]
 }
 
 table Item  | spelling: Str {
@@ -211,14 +207,13 @@ test "wherever a list wraps, it's merged or kept just as it is on one line" (
   list = first.spelling + others.map(((comma, item)) => comma.spelling + item.spelling).join("")
   for template in templates + ["Copyright Acme @ and others", "Copyright Acme, March @"] {
     text = filled(template, list)
-    texts = merged_pair(text).map(shown => shown.0)
+    texts = outcome(pair(text)).texts
 
     // A wrapped list is never read if it has a comment's margin in it, or spans over a century.
     if list.has('*') or (list.has('\n') and list.contains("1850") and list.contains("20")) {
       expect texts.has(text) and texts.has(text.replace("2010", "2015"))
     } else {
-      expect texts.map(one => on_one_line(one))
-        == merged_pair(on_one_line(text)).map(shown => shown.0)
+      expect texts.map(one => on_one_line(one)) == outcome(pair(on_one_line(text))).texts
     }
   }
 }
@@ -234,14 +229,15 @@ test "a number far from the years stays in its address" (year: RecentYear, numbe
   lead = each("Copyright ", "(c) ", "Copyright Ann\n  ")
   address = each(", ", ",", ",\n  ", " - ", " – ") + "{number} Main Street"
   texts: List<Text> = ["{lead}{year}{address}", "{lead}{year + 1}{address}"]
-  expect merged(texts[..1]) == texts[..1]
-  expect merged(texts) == texts or merged(texts) == ["{lead}{year}-{year + 1}{address}"]
+  expect outcome(texts[..1]).texts == texts[..1]
+  expect outcome(texts).texts == texts
+    or outcome(texts).texts == ["{lead}{year}-{year + 1}{address}"]
 }
 
 test "years that are centuries apart still merge, and merge again" {
-  once = merged(["© 1851, 1850 Acme", "© 2015 Acme"])
+  once = outcome(["© 1851, 1850 Acme", "© 2015 Acme"]).texts
   expect once == ["© 1850-1851, 2015 Acme"]
-  expect merged(once + ["© 1852 Acme"]) == ["© 1850-1852, 2015 Acme"]
+  expect outcome(once + ["© 1852 Acme"]).texts == ["© 1850-1852, 2015 Acme"]
 }
 
 test "a year that belongs to a date or a span of time isn't its holder's, however that's written" {
@@ -254,7 +250,8 @@ test "a year that belongs to a date or a span of time isn't its holder's, howeve
   stop = each("", ".", ",")
   for word in words {
     for spelling in [copy word, word.upper_ascii(), word.lower_ascii()] {
-      expect_kept_apart("Copyright Acme {open}{spelling}{stop} @{close}", "")
+      texts = pair("Copyright Acme {open}{spelling}{stop} 2010{close}")
+      expect outcome(texts).texts == texts
     }
   }
 }
@@ -262,30 +259,27 @@ test "a year that belongs to a date or a span of time isn't its holder's, howeve
 // ## The limits that README.md gives
 
 test "a number in a year's position is a year" {
-  expect merged(["Copyright 2015, 2000 Main Street"]) == ["Copyright 2000, 2015 Main Street"]
+  expect outcome(["Copyright 2015, 2000 Main Street"]).texts == ["Copyright 2000, 2015 Main Street"]
 }
 
 test "a sign that stands alone after the years only sets the holder off" {
-  expect merged(["© 2010 - Acme", "© 2015 - Acme"]) == ["© 2010, 2015 - Acme"]
+  expect outcome(["© 2010 - Acme", "© 2015 - Acme"]).texts == ["© 2010, 2015 - Acme"]
 }
 
 test "a range that the rule doesn't reach is taken for a single year" {
   rest =
     each(" up to now", " and onwards**", " - Easter Sunday, April 2020", "\n&ndash; 2020", " -")
-  expect merged(["© 2010{rest}", "© 2015{rest}"]) == ["© 2010, 2015{rest}"]
+  expect outcome(["© 2010{rest}", "© 2015{rest}"]).texts == ["© 2010, 2015{rest}"]
 }
 
 test "a year under a line that ends with an open range and a comma is a list of its own" {
-  expect merged_pair("Copyright Acme 2005-present,\n  2010 and others")
-    == [("Copyright Acme 2005-present,\n  2010, 2015 and others", [])]
+  notice = outcome(pair("Copyright Acme 2005-present,\n  2010 and others"))
+  expect notice.texts == ["Copyright Acme 2005-present,\n  2010, 2015 and others"]
+  expect notice.reported == [[]]
 }
 
 test "years merge even if their holder is in another paragraph, except by license" {
-  fragments = [
-    Fragment { component: "a", text: "Copyright 2010\n\nAnn" },
-    Fragment { component: "b", text: "Copyright 2015\n\nBob" },
-  ]
-
+  fragments = lettered(["Copyright 2010\n\nAnn", "Copyright 2015\n\nBob"])
   notice = merge(fragments)
   expect notice.text
     == "Components: a, b\nCopyright 2010, 2015\n\nComponents: a\nAnn\n\nComponents: b\nBob\n"
@@ -300,4 +294,7 @@ test "years merge even if their holder is in another paragraph, except by licens
   }
 }
 
-test "years anywhere else are ordinary text" { expect_kept_apart("(c) IBM Corp. @", "") }
+test "years anywhere else are ordinary text" {
+  texts = pair("(c) IBM Corp. 2010")
+  expect outcome(texts).texts == texts
+}
