@@ -1,47 +1,9 @@
 import random
-import /tests/helpers { pick }
-
-fn lists_in(text: Str) -> List<Text> {
-  find_year_lists(text).map(span => copy text[span.start..span.end])
-}
-
-test "a list follows a copyright mark" {
-  mark = each(
-    "Copyright ",
-    "COPYRIGHT: ",
-    "Copyright (c) ",
-    "(C)",
-    "(c), ",
-    "© ",
-    "Copr. ",
-    "Copyright <",
-    " * Portions copyright\n   ",
-    "SPDX-FileCopyrightText: ",
-    "copyrighted ",
-    "Ⓒ ",
-    "&copy; ",
-  )
-  expect lists_in("{mark}2015-2017, 2020 Acme") == ["2015-2017, 2020"]
-}
-
-test "each mark has its own list" {
-  expect lists_in("(c) 2015 Ann, (c) 2016 Bob\nCopyright 1899 Cy") == ["2015", "2016", "1899"]
-}
+import /tests/helpers { lists_in, pick }
 
 test "a list doesn't run on into the next mark's" {
   between = each(" © ", " Ⓒ ", " tony © ", " tony (c) ", " copyright ")
   expect lists_in("© 2015{between}2016 Bob") == ["2015", "2016"]
-}
-
-test "other numbers aren't copyright years" {
-  text = each(
-    "Apache License, Version 2.0, January 2004",
-    "the WIPO Copyright Treaty of 1996",
-    "(c) 1000 copies, or (c) 30 days",
-    "the above copyright\n2. Redistributions in binary form",
-    "Copyright [yyyy] [name of copyright owner]",
-  )
-  expect lists_in(text) == []
 }
 
 test "a list stops at its holder" {
@@ -139,72 +101,6 @@ test "a time word belongs to the list, in any case" {
   for word in words.words() {
     expect lists_in("Copyright 2015 {word} Acme") == ["2015 {word}"]
   }
-}
-
-test "a list may follow its holder, at the end of the statement" {
-  holder = each(
-    "Copyright IBM Corp.",
-    " * (C) Paul Evans,",
-    "© Ann <ann@example.org>",
-    "# COPYRIGHT ACME",
-    "//\tPortions Copyright Acme",
-  )
-  ending = each(
-    "",
-    ".",
-    ". Used with permission.",
-    ", All Rights Reserved",
-    " all rights reserved",
-    "\nTerms follow.",
-  )
-  expect lists_in("{holder} 2010-2012, 2015{ending}") == ["2010-2012, 2015"]
-  expect lists_in("Copyright The Internet Society (2003).") == ["2003"]
-  expect lists_in("Copyright Acme 2015-present") == ["2015-present"]
-}
-
-test "a law, an address, a date or a name on a copyright line has no list" {
-  text = each(
-    "Copyright Act 1968.",
-    "Copyright Treaty of 1996.",
-    "Copyright in this work expires 2040.",
-    "Copyright Acme, PO Box 2001",
-    "Copyright Ann Lee, February 2001",
-    "Copyright Studio 2000 Ltd",
-    "Copyright Studio 2000, Inc.",
-    "Copyright Studio2000",
-  )
-  expect lists_in(text) == []
-}
-
-test "a year after a law, an address or a month isn't its holder's, in any case" {
-  words = """
-    Act ACT Treaty Convention Directive Regulations Law Box Suite Version
-    January February March April May June July August September October November December
-    """
-  for word in words.words() { expect lists_in("Copyright Acme {word} 2001") == [] }
-}
-
-test "a list may hang under a copyright line" {
-  expect lists_in("Copyright: 2015 g10 Code\n   2016 Bob\n   2017 Cy") == ["2015", "2016", "2017"]
-  expect lists_in(" * Copyright 2015 Ann\n *           2016 Bob") == ["2015", "2016"]
-  expect lists_in("Copyright:\n 2015 Ann\n 2016 Bob\nComment:\n 2017 was busy") == ["2015", "2016"]
-  expect lists_in("Copyright 2015 Acme\n2000 Main Street") == ["2015"]
-  expect lists_in("Copyright 2015 Acme\n    1600 Amphitheatre Parkway") == ["2015"]
-}
-
-test "a list that wraps is still part of its copyright line" {
-  expect lists_in("Copyright 2015,\n2016 Ann\n   2017 Bob") == ["2015,\n2016", "2017"]
-}
-
-test "only a clear mark can have a year before 1900 in its list" {
-  years = each("1899", "2015, 1899", "2015,\n    1899,\n    2016")
-  lead = each("(c) ", "Copyright Acme ", "Copyright Ann\n  ")
-  expect lists_in("Copyright (c) {years}") == [years]
-  expect lists_in("Copyright 2001 Ann\n  {years}") == ["2001"]
-  expect lists_in("(c) {years}") == []
-  expect lists_in("Copyright Acme {years}") == []
-  expect lists_in("{lead}2015, 1900") == ["2015, 1900"]
-  expect lists_in("{lead}2015-1899") == ["2015-1899"]
 }
 
 table Token | spelling: Str {

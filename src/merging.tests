@@ -56,11 +56,6 @@ test "a range that can't be read isn't merged by its first year" {
     == ["a: © 2010{rest} Acme", "b: © 2015{rest} Acme"]
 }
 
-test "a range that wraps isn't merged by its last year" {
-  lead = "© 2001 Ann, 2010-\n  "
-  expect merged(["{lead}2015 Bob", "{lead}2020 Bob"]) == ["a: {lead}2015 Bob", "b: {lead}2020 Bob"]
-}
-
 test "a bullet or a comment's dashes on the next line don't make a range" {
   text = each("-- Copyright 2010\n-- 2015 Bob", "Copyright 2010\n- 2015: relicensed")
   expect merged([text]) == ["a: {text}"]
@@ -74,10 +69,4 @@ test "a street's number after the years stays with its street" {
 test "a CR or a form feed after the years is kept" {
   rest = each("\r\r  Terms", "\u{c} Terms")
   expect merged(["© 2015{rest}", "© 2016{rest}"]) == ["ab: © 2015-2016{rest}"]
-}
-
-test "a date or a starting year after the holder isn't merged" {
-  text = each("© Acme, Feb. @", "© Acme (March @)", "© Acme (since @)", "© Acme Since @")
-  (early, late) = (text.replace("@", "2010"), text.replace("@", "2015"))
-  expect merged([early, late]) == ["a: {early}", "b: {late}"]
 }

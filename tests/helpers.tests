@@ -3,12 +3,18 @@
 import random
 import /notice_merger { merge, merge_by_license }
 import /src/bundle { Fragment }
+import /src/finding { find_year_lists }
 
 pub fn fragment(component: Str, text: Str) -> Fragment { Fragment { component, text } }
 
 // Gives the texts to the components a, b, c and so on.
 pub fn lettered(texts: [Text]) -> List<Fragment> {
   List.filled_by(texts.size, at => fragment("abcdef"[at..at + 1], texts[at]))
+}
+
+// The year lists that are found in a paragraph, as they're written.
+pub fn lists_in(text: Str) -> List<Text> {
+  find_year_lists(text).map(span => copy text[span.start..span.end])
 }
 
 // A text, and its copy that has 2015 for 2010.

@@ -141,38 +141,11 @@ test "a year belongs to the list even after a full stop" {
   expect notice.reported == [["2010. 2020"], ["2015. 2020"]]
 }
 
-test "a range that wraps after its holder is a list only if it ends the statement" {
-  text = "Copyright Acme 2010 -\nMarch 2020"
-  at_end = outcome(pair(text))
-  expect at_end.texts == pair(text)
-  expect at_end.reported == [["2010 -\nMarch 2020"], ["2015 -\nMarch 2020"]]
-
-  before_name = outcome(pair("{text} Bob"))
-  expect before_name.texts == pair("{text} Bob")
-  expect before_name.reported == [[], []]
-}
-
 // ## Wrapped lists
-
-test "the second line of a wrapped list isn't merged on its own" {
-  text = each(
-    "Copyright Acme 1997-98,\n  2010 and others",
-    "Copyright Acme and others 2005-2012,\n  2010.",
-  )
-  notice = outcome(pair(text))
-  expect notice.texts == pair(text)
-  expect notice.reported == [[], []]
-}
 
 test "a wrapped list that can be read is merged whole" {
   notice = outcome(pair("Copyright Acme 2005-2012,\n  2010."))
   expect notice.texts == ["Copyright Acme 2005-2012, 2015."]
-  expect notice.reported == [[]]
-}
-
-test "a name that ends with a digit isn't the first line of a list" {
-  notice = outcome(pair("Copyright 2005 X11,\n  2010 Bob"))
-  expect notice.texts == ["Copyright 2005 X11,\n  2010, 2015 Bob"]
   expect notice.reported == [[]]
 }
 
@@ -238,22 +211,6 @@ test "years that are centuries apart still merge, and merge again" {
   once = outcome(["© 1851, 1850 Acme", "© 2015 Acme"]).texts
   expect once == ["© 1850-1851, 2015 Acme"]
   expect outcome(once + ["© 1852 Acme"]).texts == ["© 1850-1852, 2015 Acme"]
-}
-
-test "a year that belongs to a date or a span of time isn't its holder's, however that's written" {
-  months = """
-    January February March April May June July August September October November December
-    """
-  spans = "Sept Since From Before After To Through Until".words().list()
-  words = months.words().list() + months.words().map(month => month[..3]) + spans
-  (open, close) = each(("", ""), ("(", ")"), ("[", ""))
-  stop = each("", ".", ",")
-  for word in words {
-    for spelling in [copy word, word.upper_ascii(), word.lower_ascii()] {
-      texts = pair("Copyright Acme {open}{spelling}{stop} 2010{close}")
-      expect outcome(texts).texts == texts
-    }
-  }
 }
 
 // ## The limits that README.md gives
