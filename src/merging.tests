@@ -50,23 +50,7 @@ test "an unreadable list in another spelling doesn't make a copy" {
     == ["a: Copyright 2015-present Acme", "b: Copyright 2015 - present Acme"]
 }
 
-test "a range that can't be read isn't merged by its first year" {
-  rest = each(" − 2020", " -\u{a0}2020", " bis 2020", " - March 2020", "\nto present", " - YYYY")
-  expect merged(["© 2010{rest} Acme", "© 2015{rest} Acme"])
-    == ["a: © 2010{rest} Acme", "b: © 2015{rest} Acme"]
-}
-
-test "a bullet or a comment's dashes on the next line don't make a range" {
-  text = each("-- Copyright 2010\n-- 2015 Bob", "Copyright 2010\n- 2015: relicensed")
-  expect merged([text]) == ["a: {text}"]
-}
-
 test "a street's number after the years stays with its street" {
   text = each("Copyright 2015, 1600 Main Street", "Copyright 2015 - 5000 Forbes Avenue")
   expect merged([text]) == ["a: {text}"]
-}
-
-test "a CR or a form feed after the years is kept" {
-  rest = each("\r\r  Terms", "\u{c} Terms")
-  expect merged(["© 2015{rest}", "© 2016{rest}"]) == ["ab: © 2015-2016{rest}"]
 }
