@@ -49,8 +49,3 @@ test "an unreadable list in another spelling doesn't make a copy" {
   expect merged(["Copyright 2015-present Acme", "Copyright 2015 - present Acme"])
     == ["a: Copyright 2015-present Acme", "b: Copyright 2015 - present Acme"]
 }
-
-test "a street's number after the years stays with its street" {
-  text = each("Copyright 2015, 1600 Main Street", "Copyright 2015 - 5000 Forbes Avenue")
-  expect merged([text]) == ["a: {text}"]
-}

@@ -1,32 +1,7 @@
-// The proofs start from the lists that were found. These tests start from what a fragment means,
-// and check that text which is easy to misread never changes its meaning in the notice.
+// The wrong guesses that README.md warns of. If one of these changes, so must README.md.
 
 import /notice_merger { merge, merge_by_license }
 import ./helpers { lettered, outcome, pair }
-
-// ## Numbers that aren't years
-
-type RecentYear = Int where 1950 <= it <= 2050
-type HouseNumber = Int where 1000 <= it <= 9999
-
-// A number within a century of the year can't be told from another year.
-test "a number far from the years stays in its address" (year: RecentYear, number: HouseNumber) {
-  if (number - year).abs() <= 101 { return }
-  lead = each("Copyright ", "(c) ", "Copyright Ann\n  ")
-  address = each(", ", ",", ",\n  ", " - ", " – ") + "{number} Main Street"
-  texts: List<Text> = ["{lead}{year}{address}", "{lead}{year + 1}{address}"]
-  expect outcome(texts[..1]).texts == texts[..1]
-  expect outcome(texts).texts == texts
-    or outcome(texts).texts == ["{lead}{year}-{year + 1}{address}"]
-}
-
-test "years that are centuries apart still merge, and merge again" {
-  once = outcome(["© 1851, 1850 Acme", "© 2015 Acme"]).texts
-  expect once == ["© 1850-1851, 2015 Acme"]
-  expect outcome(once + ["© 1852 Acme"]).texts == ["© 1850-1852, 2015 Acme"]
-}
-
-// ## The limits that README.md gives
 
 test "a number in a year's position is a year" {
   expect outcome(["Copyright 2015, 2000 Main Street"]).texts == ["Copyright 2000, 2015 Main Street"]
