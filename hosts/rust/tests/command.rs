@@ -2,70 +2,106 @@
 mod common;
 
 use common::Bundle;
-use std::fs;
-use std::process::{Command, Output};
+use std::{ffi::OsStr, fs, os::unix::ffi::OsStrExt, process::Command};
 
-fn run(arguments: &[&str]) -> Output {
-    Command::new(env!("CARGO_BIN_EXE_merge-notices")).args(arguments).output().unwrap()
+const EXAMPLE: &str = "../../examples/bundle";
+
+#[must_use]
+struct Run {
+    code: Option<i32>,
+    stdout: String,
+    stderr: String,
+}
+
+fn run(arguments: &[impl AsRef<OsStr>]) -> Run {
+    let output =
+        Command::new(env!("CARGO_BIN_EXE_merge-notices")).args(arguments).output().unwrap();
+    Run {
+        code: output.status.code(),
+        stdout: String::from_utf8(output.stdout).unwrap(),
+        stderr: String::from_utf8(output.stderr).unwrap(),
+    }
+}
+
+impl Bundle {
+    fn run(&self, options: &[&str]) -> Run {
+        run(&[options, &[self.0.to_str().unwrap()]].concat())
+    }
+}
+
+impl Run {
+    /// It succeeded with exactly these warnings, whatever the notice was.
+    #[track_caller]
+    fn assert_warns(&self, warnings: &[&str]) {
+        let lines: String = warnings.iter().map(|text| format!("warning: {text}\n")).collect();
+        assert_eq!(self.stderr, lines);
+        assert_eq!(self.code, Some(0));
+    }
+
+    #[track_caller]
+    fn assert_prints(&self, notice: &str, warnings: &[&str]) {
+        self.assert_warns(warnings);
+        assert_eq!(self.stdout, notice);
+    }
+
+    #[track_caller]
+    fn assert_prints_usage(&self) {
+        assert_eq!((self.code, self.stdout.as_str()), (Some(2), ""));
+        assert!(self.stderr.starts_with("usage: merge-notices [--by-license] [--comment] FOLDER"));
+    }
+
+    /// Returns what it said, after checking that it failed and printed no notice.
+    #[track_caller]
+    fn failure(&self) -> &str {
+        assert_eq!((self.code, self.stdout.as_str()), (Some(1), ""));
+        &self.stderr
+    }
+
+    #[track_caller]
+    fn assert_fails_at(&self, name: &str) {
+        assert!(self.failure().contains(&format!("/{name}\": ")), "{}", self.stderr);
+    }
 }
 
 #[test]
 fn it_prints_the_example_bundles_notice() {
-    let output = run(&["../../examples/bundle"]);
-    assert!(output.status.success());
-    assert_eq!(
-        String::from_utf8(output.stdout).unwrap(),
+    run(&[EXAMPLE]).assert_prints(
         "Components: alpha, beta\nCopyright (c) 2015-2018, 2020 Acme Ltd\n\n\
          Components: alpha, beta\nUse freely, with no warranty.\n\n\
-         Components: gamma\nCopyright (c) 2015-present Acme Ltd\n"
+         Components: gamma\nCopyright (c) 2015-present Acme Ltd\n",
+        &[r#"kept "2015-present" as it is, in ["gamma"]"#],
     );
-    assert_eq!(output.stderr, b"warning: kept \"2015-present\" as it is, in [\"gamma\"]\n");
 }
 
 #[test]
 fn it_prints_no_notice_without_a_bundle() {
-    let output = run(&["nowhere"]);
-    assert_eq!(output.status.code(), Some(1));
-    assert_eq!(output.stdout, b"");
-    assert_eq!(output.stderr, b"error: \"nowhere\": no such file or folder\n");
-    assert_eq!(run(&[]).status.code(), Some(2));
+    assert_eq!(run(&["nowhere"]).failure(), "error: \"nowhere\": no such file or folder\n");
+    run(&[] as &[&str]).assert_prints_usage();
 }
 
 #[test]
 fn an_empty_name_is_not_the_current_folder() {
-    let output = run(&[""]);
-    assert_eq!(output.status.code(), Some(1));
-    assert_eq!(output.stdout, b"");
-    assert_eq!(output.stderr, b"error: \"\": no such file or folder\n");
+    assert_eq!(run(&[""]).failure(), "error: \"\": no such file or folder\n");
 }
 
 #[test]
 fn it_prints_its_usage_if_the_folders_name_is_not_utf_8() {
-    use std::{ffi::OsStr, os::unix::ffi::OsStrExt};
-
-    let folder = OsStr::from_bytes(b"\xe9");
-    let output = Command::new(env!("CARGO_BIN_EXE_merge-notices")).arg(folder).output().unwrap();
-    assert_eq!(output.status.code(), Some(2));
-    assert_eq!(output.stdout, b"");
-    assert!(output.stderr.starts_with(b"usage: merge-notices [--by-license] [--comment] FOLDER"));
+    run(&[OsStr::from_bytes(b"\xe9")]).assert_prints_usage();
 }
 
 // Other systems refuse a name that isn't UTF-8.
 #[cfg(target_os = "linux")]
 #[test]
 fn it_reads_the_folder_that_was_named_and_not_its_twin() {
-    use std::{ffi::OsStr, os::unix::ffi::OsStrExt};
-
     let parent = Bundle::new("twins");
-    parent.add("\u{10fee9}/a/LICENSE", "right");
-    let named = parent.0.join("\u{10fee9}");
+    let named = Bundle(parent.0.join("\u{10fee9}"));
+    named.add("a/LICENSE", "right");
     let twin = Bundle(parent.0.join(OsStr::from_bytes(b"\xe9")));
     twin.add("a/LICENSE", "wrong");
 
     let assert_right = || {
-        let folder = named.to_str().unwrap();
-        assert_eq!(run(&[folder]).stdout, b"Components: a\nright\n");
-        assert_eq!(run(&["--by-license", folder]).stdout, b"=== Components: a\n\nright\n");
+        named.run(&[]).assert_prints("Components: a\nright\n", &[]);
+        named.run(&["--by-license"]).assert_prints("=== Components: a\n\nright\n", &[]);
     };
     assert_right();
     fs::remove_dir_all(&twin.0).unwrap();
@@ -81,15 +117,14 @@ fn it_warns_of_each_hidden_file_and_folder() {
     bundle.add("zlib/.DS_Store", b"\xff\0");
     bundle.add("zlib/LICENSE", "Copyright 2015 Acme");
 
-    let output = run(&[bundle.0.to_str().unwrap()]);
-    assert_eq!(output.status.code(), Some(0));
-    assert_eq!(output.stdout, b"Components: zlib\nCopyright 2015 Acme\n");
-    assert_eq!(
-        String::from_utf8(output.stderr).unwrap(),
-        "warning: left out \".NET Runtime/\", which is hidden\n\
-         warning: left out \".env\", which is hidden\n\
-         warning: left out \".git/\", which is hidden\n\
-         warning: left out \"zlib/.DS_Store\", which is hidden\n"
+    bundle.run(&[]).assert_prints(
+        "Components: zlib\nCopyright 2015 Acme\n",
+        &[
+            r#"left out ".NET Runtime/", which is hidden"#,
+            r#"left out ".env", which is hidden"#,
+            r#"left out ".git/", which is hidden"#,
+            r#"left out "zlib/.DS_Store", which is hidden"#,
+        ],
     );
 }
 
@@ -99,29 +134,23 @@ fn it_prints_no_notice_if_a_fragment_is_in_utf_16() {
     let text: Vec<_> = "Copyright 2015 Acme".encode_utf16().flat_map(u16::to_le_bytes).collect();
     bundle.add("a/LICENSE", text);
     bundle.add("b/LICENSE", "Copyright 2016 Acme");
-    let output = run(&[bundle.0.to_str().unwrap()]);
-    assert_eq!(output.status.code(), Some(1));
-    assert_eq!(output.stdout, b"");
-    assert!(String::from_utf8(output.stderr).unwrap().contains("/a/LICENSE\": "));
+    bundle.run(&[]).assert_fails_at("a/LICENSE");
 
     fs::rename(bundle.0.join("a/LICENSE"), bundle.0.join("a/.LICENSE")).unwrap();
-    let output = run(&[bundle.0.to_str().unwrap()]);
-    assert_eq!(output.status.code(), Some(0));
-    assert_eq!(output.stdout, b"Components: b\nCopyright 2016 Acme\n");
-    assert_eq!(output.stderr, b"warning: left out \"a/.LICENSE\", which is hidden\n");
+    bundle.run(&[]).assert_prints(
+        "Components: b\nCopyright 2016 Acme\n",
+        &[r#"left out "a/.LICENSE", which is hidden"#],
+    );
 }
 
 #[test]
 fn it_prints_the_example_bundles_notice_by_license() {
-    let output = run(&["--by-license", "../../examples/bundle"]);
-    assert!(output.status.success());
-    assert_eq!(
-        String::from_utf8(output.stdout).unwrap(),
+    run(&["--by-license", EXAMPLE]).assert_prints(
         "=== Components: alpha, beta\n\nCopyright (c) 2015-2018, 2020 Acme Ltd\n\n\
          Use freely, with no warranty.\n\n\n\
-         === Components: gamma\n\nCopyright (c) 2015-present Acme Ltd\n"
+         === Components: gamma\n\nCopyright (c) 2015-present Acme Ltd\n",
+        &[r#"kept "2015-present" as it is, in ["gamma"]"#],
     );
-    assert_eq!(output.stderr, b"warning: kept \"2015-present\" as it is, in [\"gamma\"]\n");
 }
 
 #[test]
@@ -131,33 +160,22 @@ fn by_license_it_warns_once_for_each_paragraph_with_an_unreadable_list() {
     bundle.add("b/LICENSE", "(c) 2016 Acme\n\nTerms.");
     bundle.add("c/LICENSE", "(c) 2015-present Acme\n\nTerms.");
     bundle.add("d/LICENSE", "(c) Acme\n\nTerms.");
-    let warning = |names| format!("warning: kept \"2015-present\" as it is, in {names}\n");
-    let output = run(&["--by-license", bundle.0.to_str().unwrap()]);
-    assert_eq!(output.status.code(), Some(0));
-    assert_eq!(String::from_utf8(output.stderr).unwrap(), warning(r#"["a", "c"]"#));
+    let first = r#"kept "2015-present" as it is, in ["a", "c"]"#;
+    bundle.run(&["--by-license"]).assert_warns(&[first]);
 
     bundle.add("e/LICENSE", "(c) 2015-present Acme\n\nOther terms.");
-    let output = run(&["--by-license", bundle.0.to_str().unwrap()]);
-    assert_eq!(
-        String::from_utf8(output.stderr).unwrap(),
-        warning(r#"["a", "c"]"#) + &warning(r#"["e"]"#)
-    );
+    let second = r#"kept "2015-present" as it is, in ["e"]"#;
+    bundle.run(&["--by-license"]).assert_warns(&[first, second]);
 }
 
 #[test]
 fn by_license_it_warns_of_a_hidden_file_and_refuses_a_nul() {
     let bundle = Bundle::new("hidden_by_license");
     bundle.add(".env", "not for the notice");
-    let output = run(&["--by-license", bundle.0.to_str().unwrap()]);
-    assert_eq!(output.status.code(), Some(0));
-    assert_eq!(output.stdout, b"");
-    assert_eq!(output.stderr, b"warning: left out \".env\", which is hidden\n");
+    bundle.run(&["--by-license"]).assert_prints("", &[r#"left out ".env", which is hidden"#]);
 
     bundle.add("a/LICENSE", "M\0IT");
-    let output = run(&["--by-license", bundle.0.to_str().unwrap()]);
-    assert_eq!(output.status.code(), Some(1));
-    assert_eq!(output.stdout, b"");
-    assert!(String::from_utf8(output.stderr).unwrap().contains("/a/LICENSE\": "));
+    bundle.run(&["--by-license"]).assert_fails_at("a/LICENSE");
 }
 
 #[test]
@@ -165,13 +183,10 @@ fn it_prints_the_notice_as_a_comment() {
     let bundle = Bundle::new("comment");
     bundle.add("a/LICENSE", "Copyright 2015 Ann\n\nUse freely.");
     bundle.add("b/LICENSE", "Copyright 2016 Ann\n\nUse freely.");
-    let output = run(&["--comment", bundle.0.to_str().unwrap()]);
-    assert_eq!(output.status.code(), Some(0));
-    assert_eq!(
-        String::from_utf8(output.stdout).unwrap(),
-        "/*!\nComponents: a, b\nCopyright 2015-2016 Ann\n\nComponents: a, b\nUse freely.\n*/\n"
+    bundle.run(&["--comment"]).assert_prints(
+        "/*!\nComponents: a, b\nCopyright 2015-2016 Ann\n\nComponents: a, b\nUse freely.\n*/\n",
+        &[],
     );
-    assert_eq!(output.stderr, b"");
 }
 
 #[test]
@@ -179,13 +194,11 @@ fn it_takes_its_options_in_either_order() {
     let bundle = Bundle::new("comment_by_license");
     bundle.add("a/LICENSE", "Copyright 2015 Ann\n\nUse freely.");
     bundle.add("b/LICENSE", "Keep this notice.");
-    for [first, second] in [["--by-license", "--comment"], ["--comment", "--by-license"]] {
-        let output = run(&[first, second, bundle.0.to_str().unwrap()]);
-        assert_eq!(output.status.code(), Some(0));
-        assert_eq!(
-            String::from_utf8(output.stdout).unwrap(),
+    for options in [["--by-license", "--comment"], ["--comment", "--by-license"]] {
+        bundle.run(&options).assert_prints(
             "/*!\n=== Components: a\n\nCopyright 2015 Ann\n\nUse freely.\n\n\n\
-             === Components: b\n\nKeep this notice.\n*/\n"
+             === Components: b\n\nKeep this notice.\n*/\n",
+            &[],
         );
     }
 }
@@ -195,13 +208,9 @@ fn warnings_stay_out_of_the_comment() {
     let bundle = Bundle::new("comment_with_warnings");
     bundle.add("a/LICENSE", "© 2015-present Acme");
     bundle.add(".env", "not for the notice");
-    let output = run(&["--comment", bundle.0.to_str().unwrap()]);
-    assert_eq!(output.status.code(), Some(0));
-    assert_eq!(output.stdout, "/*!\nComponents: a\n© 2015-present Acme\n*/\n".as_bytes());
-    assert_eq!(
-        String::from_utf8(output.stderr).unwrap(),
-        "warning: left out \".env\", which is hidden\n\
-         warning: kept \"2015-present\" as it is, in [\"a\"]\n"
+    bundle.run(&["--comment"]).assert_prints(
+        "/*!\nComponents: a\n© 2015-present Acme\n*/\n",
+        &[r#"left out ".env", which is hidden"#, r#"kept "2015-present" as it is, in ["a"]"#],
     );
 }
 
@@ -209,18 +218,12 @@ fn warnings_stay_out_of_the_comment() {
 fn it_prints_no_marks_for_an_empty_notice_or_a_failed_call() {
     for options in [&["--comment"][..], &["--comment", "--by-license"]] {
         let bundle = Bundle::new("no_comment");
-        let arguments = [options, &[bundle.0.to_str().unwrap()]].concat();
         bundle.add("a/LICENSE", "");
-        let output = run(&arguments);
-        assert_eq!(output.status.code(), Some(0));
-        assert_eq!(output.stdout, b"");
+        bundle.run(options).assert_prints("", &[]);
 
         bundle.add("a/LICENSE", "Use freely.");
         bundle.add("b/LICENSE", "M\0IT");
-        let output = run(&arguments);
-        assert_eq!(output.status.code(), Some(1));
-        assert_eq!(output.stdout, b"");
-        assert!(String::from_utf8(output.stderr).unwrap().contains("/b/LICENSE\": "));
+        bundle.run(options).assert_fails_at("b/LICENSE");
     }
 }
 
@@ -229,14 +232,11 @@ fn a_notice_with_an_end_mark_is_given_as_line_comments() {
     let bundle = Bundle::new("line_comments");
     bundle.add("a/LICENSE", "Files: src/*/x.c\nCopyright 2015 Ann");
     bundle.add("b/LICENSE", "Files: src/*/x.c\nCopyright 2016 Ann\n\nUse freely.");
-    let output = run(&["--comment", bundle.0.to_str().unwrap()]);
-    assert_eq!(output.status.code(), Some(0));
-    assert_eq!(
-        String::from_utf8(output.stdout).unwrap(),
+    bundle.run(&["--comment"]).assert_prints(
         "//! Components: a, b\n//! Files: src/*/x.c\n//! Copyright 2015-2016 Ann\n//!\n\
-         //! Components: b\n//! Use freely.\n"
+         //! Components: b\n//! Use freely.\n",
+        &[],
     );
-    assert_eq!(output.stderr, b"");
 }
 
 #[test]
@@ -246,18 +246,11 @@ fn warnings_stay_out_of_line_comments_by_license() {
     bundle.add("b/LICENSE", "© 2015-present Ann\n© 2001-2002 Bob\n\nSee src/*/x.c");
     bundle.add("c/LICENSE", "See src/*/x.c");
     bundle.add(".env", "not for the notice");
-    let output = run(&["--by-license", "--comment", bundle.0.to_str().unwrap()]);
-    assert_eq!(output.status.code(), Some(0));
-    assert_eq!(
-        String::from_utf8(output.stdout).unwrap(),
+    bundle.run(&["--by-license", "--comment"]).assert_prints(
         "//! === Components: a, b, c\n//!\n\
          //! Components: a, b\n//! © 2015-present Ann\n//! © 2001-2002 Bob\n//!\n\
-         //! See src/*/x.c\n"
-    );
-    assert_eq!(
-        String::from_utf8(output.stderr).unwrap(),
-        "warning: left out \".env\", which is hidden\n\
-         warning: kept \"2015-present\" as it is, in [\"a\", \"b\"]\n"
+         //! See src/*/x.c\n",
+        &[r#"left out ".env", which is hidden"#, r#"kept "2015-present" as it is, in ["a", "b"]"#],
     );
 }
 
@@ -266,65 +259,48 @@ fn neither_a_file_nor_a_folders_path_can_end_the_comment() {
     for text in ["/* MIT */", "Use freely."] {
         let bundle = Bundle::new("end_marks");
         bundle.add("a*/b/LICENSE", text);
-        let printed = |options: &[&str]| {
-            let output = run(&[options, &[bundle.0.to_str().unwrap()]].concat());
-            String::from_utf8(output.stdout).unwrap()
-        };
-        assert_eq!(printed(&["--comment"]), format!("//! Components: a*/b\n//! {text}\n"));
-        assert_eq!(printed(&[]), format!("Components: a*/b\n{text}\n"));
-        assert_eq!(
-            printed(&["--by-license", "--comment"]),
-            format!("//! === Components: a*/b\n//!\n//! {text}\n")
-        );
-        assert_eq!(printed(&["--by-license"]), format!("=== Components: a*/b\n\n{text}\n"));
+        for (options, before_text) in [
+            (&["--comment"][..], "//! Components: a*/b\n//! "),
+            (&[], "Components: a*/b\n"),
+            (&["--by-license", "--comment"], "//! === Components: a*/b\n//!\n//! "),
+            (&["--by-license"], "=== Components: a*/b\n\n"),
+        ] {
+            bundle.run(options).assert_prints(&format!("{before_text}{text}\n"), &[]);
+        }
     }
 }
 
 #[test]
 fn it_prints_no_comment_if_neither_kind_can_hold_the_notice() {
-    for (layout, heading) in
-        [(&[][..], "Components: a\n"), (&["--by-license"], "=== Components: a\n\n")]
-    {
+    for (layout, heading, commented_heading) in [
+        (&[][..], "Components: a\n", "//! Components: a\n"),
+        (&["--by-license"], "=== Components: a\n\n", "//! === Components: a\n//!\n"),
+    ] {
         let bundle = Bundle::new("line_ends");
-        let plain = [layout, &[bundle.0.to_str().unwrap()]].concat();
-        let comment = [&["--comment"][..], &plain].concat();
+        let comment = [&["--comment"], layout].concat();
         for line_end in ["\r", "\u{2028}", "\u{2029}"] {
             bundle.add("a/LICENSE", format!("x */ y{line_end}z"));
-            let output = run(&comment);
-            assert_eq!(output.status.code(), Some(1));
-            assert_eq!(output.stdout, b"");
-            assert!(String::from_utf8(output.stderr).unwrap().contains("would end a line comment"));
-
-            let output = run(&plain);
-            assert_eq!(output.status.code(), Some(0));
-            assert_eq!(output.stdout, format!("{heading}x */ y{line_end}z\n").as_bytes());
+            assert!(bundle.run(&comment).failure().contains("would end a line comment"));
+            bundle.run(layout).assert_prints(&format!("{heading}x */ y{line_end}z\n"), &[]);
         }
 
         bundle.add("a/LICENSE", "x */ y\r\nz");
-        let output = run(&comment);
-        assert_eq!(output.status.code(), Some(0));
-        assert!(output.stdout.ends_with(b"\n//! x */ y\n//! z\n"));
+        bundle.run(&comment).assert_prints(&format!("{commented_heading}//! x */ y\n//! z\n"), &[]);
     }
 }
 
 #[test]
 fn it_prints_its_usage_unless_one_folder_follows_the_options() {
-    let folder = "../../examples/bundle";
     for arguments in [
         &["--by-license"][..],
-        &[folder, "--by-license"],
+        &[EXAMPLE, "--by-license"],
         &["--by-license", "a", "b"],
         &["--comment"],
         &["--comment", "--by-license"],
         &["--by-license", "--comment"],
-        &[folder, "--comment"],
-        &["--comment", "--comment", folder],
+        &[EXAMPLE, "--comment"],
+        &["--comment", "--comment", EXAMPLE],
     ] {
-        let output = run(arguments);
-        assert_eq!(output.status.code(), Some(2));
-        assert_eq!(output.stdout, b"");
-        assert!(output
-            .stderr
-            .starts_with(b"usage: merge-notices [--by-license] [--comment] FOLDER"));
+        run(arguments).assert_prints_usage();
     }
 }
