@@ -31,7 +31,7 @@ In the last two settings, and after a bare "(c)", a list has to begin with 19 or
 ### Where a year list ends
 - The time words are to, through, thru, till, until, present, now, today, date, current, later, onward, onwards, ongoing, beyond, following, forward, ff, year and yyyy, in any case. The dashes include `~` and `−`.
 - A list takes in the next year if only signs come between them, in any script, or on the same line one or two words with no capital from A to Z, or a dash and a word. So `2015 − 2020` with a minus sign, `2015 bis 2020` and `2015 - March 2020` are unreadable.
-- A list takes in a word that begins with a to z after a dash, as in `2010 - ann`, but not after `&ndash;` or `&mdash;`.
+- A list takes in a word that begins with a to z after a dash on the list's line, as in `2010 - ann`. It doesn't after `&ndash;` or `&mdash;`, or if a full stop has ended the list.
 - **The rule on ranges.** A list that may be only part of a range runs on to the time word or the year that shows it, and so is unreadable. In this rule, a word is a run of letters or digits, a year is a word that begins with exactly four digits, such as `2020` or `2020年`, and `&ndash;` and `&mdash;` are dashes too. It applies in two cases:
   - The next word is a time word, whatever signs or line break come between, other than a full stop. That covers `**2010 onwards**`, but also `2010 To-Do Inc`.
   - A dash on the list's line comes before the second word after it, and a year is among the three words after that dash. Those are on the dash's line, or on the next if the dash ends its line. That covers `2010 - March 3, 2020`, but also `2010 Jean-Luc 2016`. A hyphen doesn't count if it's straight between two years that come straight after a mark. So `© 2010 © 2015-2016` stays two readable lists, since merging writes that text and it has to read back (rule 4).
@@ -44,7 +44,7 @@ In the last two settings, and after a bare "(c)", a list has to begin with 19 or
 ### The bundle
 - Files are read in order of their paths. A blank one adds nothing, and a bundle with no text gives an empty notice.
 - A link to a file in the bundle is followed, unless that file is hidden (rule 10), or the link climbs out by `..` on the way. Any other link, a pipe or a device fails the call. So does a file or a folder that becomes a link between being listed and being read, wherever it leads.
-- A hidden link, pipe or unreadable entry is listed as left out, and doesn't fail the call. A link, or an entry that may not even be looked up, is listed without a slash. The paths are sorted by their bytes, with a folder's slash, so `.git-old` comes before `.git/`.
+- A hidden link, pipe or unreadable entry is listed as left out, and doesn't fail the call. What's left out is listed by its path below the bundle. A folder's ends with a slash, but not a link's, or that of an entry that may not even be looked up. The paths are sorted by their bytes, with that slash, so `.git-old` comes before `.git/`.
 - A file with a NUL byte fails with the same reason as one that isn't UTF-8.
 - In a component's name, each byte that isn't UTF-8 becomes a private-use character, and so does each byte of such a character. The bundle's own path is taken just as it's written.
 - In the notice's text, a component's name is quoted as in JSON if it's blank, or has a comma, a quote or a control character.
@@ -64,5 +64,5 @@ In the last two settings, and after a bare "(c)", a list has to begin with 19 or
 - A text that's handed to `as_comment` with no line break at its end is given one.
 
 ### The small caller
-- It takes `--comment` and `--by-license` before the folder, in either order and each at most once. With any other arguments, or a folder's name that isn't UTF-8, it prints its usage and exits with 2. If the call fails, it prints no notice and exits with 1.
+- It takes `--comment` and `--by-license` before the folder, in either order and each at most once. Unless just one folder follows them, with a name in UTF-8, it prints its usage and exits with 2. If the call fails, it prints no notice and exits with 1.
 - It warns of what's left out, and then of an unreadable list for each paragraph that shows it, so one that's in two sections gives two warnings. Warnings never go into the notice or the comment.

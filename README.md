@@ -42,9 +42,9 @@ The proofs are about the year lists that the library finds. They can't say that 
 - Merging adds no year and loses none. The ranges ascend and never overlap or touch, and a formatted list reads back the same.
 - Paragraphs merge only if they match exactly outside their year lists. That text is never changed, apart from line endings and byte order marks.
 - A list that can't be read is kept verbatim and reported, and its paragraph never gains a year.
-- A paragraph that has no "(c)" and no mark, such as "Copyright" or ©, is kept word for word. Four digits straight after a mark are always in a list.
+- A paragraph that has no "(c)" and no mark, such as "Copyright" or ©, is kept word for word. Four digits straight after a mark are always in a list, but a bare "(c)" doesn't count as a mark here.
 - In the layout by paragraph, matching paragraphs always merge if their lists are readable. Each paragraph goes into exactly one of the notice's, which lists exactly the components that it came from.
-- In the layout by license, fragments share a section exactly when they have the same terms. Each can be read whole there, in its own order, and gains no year from another section.
+- In the layout by license, fragments share a section exactly when they have the same terms in the same order. Each can be read whole there, in its own order, and gains no year from another section.
 - A notice that's given as a comment is all comment, and taking off the comment's marks gives its text back.
 - Each file that's found is merged, is listed as hidden, or fails the call. No text is read by a hidden name or from outside the folder that was opened, even if the bundle changes meanwhile. That relies on the standard library following no link. No file is ever written.
 - No text makes `merge`, `merge_by_license` or `as_comment` panic or run forever, though they can run out of memory.
@@ -78,7 +78,7 @@ Both layouts are also compared with plain models, on generated fragments. To run
 - A hard link to a hidden file is read like a copy of it, though a symbolic link to one fails the call.
 - A component with no text, such as an empty file or folder, is in neither the notice nor `left_out`.
 
-NOTES.md has the exact rules.
+NOTES.md gives the rules in more detail.
 
 ## Keeping each license whole
 
